@@ -1,0 +1,22 @@
+# Notes
+
+## Open questions about the spec
+- **What if a piece is wider than the page, and one of its words can't fit beside the number zone?**
+  No layout then keeps it both inside the margin and out of the zone. The piece wraps, and that one
+  word starts a line at the left edge and is reported as too wide. So the exception that SPEC.md
+  makes for the margin is applied to the zone too. The other choice was to leave the whole piece
+  unwrapped, running off the page.
+- **How is the choice made between wrapping, the next stop and a new line?** SPEC.md doesn't say.
+  The choice that needs the fewest lines wins, and a tie goes to wrapping inside the column.
+- **May a number take the next stop?** Not here. In a price list with two columns, it would turn the
+  small size's price into the large one's. Only stops left of the zone are left or taken.
+
+## Rules that must always hold
+1. Pieces never overlap.
+2. Nothing crosses a margin, unless it's reported as too wide, and that's only said of a word that
+   really is too wide by itself.
+3. Wrapped text never enters the zone reserved for the numbers, apart from such a word.
+4. Leader dots fall on one shared grid, and never touch a piece.
+5. No word is lost, repeated or put out of order.
+6. A piece is aligned at its stop, or else the layout says that it isn't.
+7. A number never moves to another column.
