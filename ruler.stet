@@ -1,0 +1,45 @@
+part of tabstops
+
+// Which point of a piece goes at its stop. A decimal piece that has no point ends there.
+pub type Align = left | right | center | decimal
+
+pub data Stop { at: Length, align: Align = :left }
+
+// The left margin is at 0, and the right one is at `width`.
+pub type Ruler {
+  pub readonly width: Length,
+  pub readonly stops: List<Stop>,
+  // The width of the strip inside the right margin that's reserved for numbers.
+  pub readonly number_zone: Length,
+  // The least room between two things on a line.
+  pub readonly gap: Length,
+} where number_zone <= width
+
+// A number in one of these cases is the index of the stop that's at fault.
+pub type RulerError = zone_wider_than_page | stop_past_margin(Size) | stop_out_of_order(Size)
+
+RulerError is Shown {
+  fn text(self) -> Text {
+    match self {
+      :zone_wider_than_page => "the number zone is wider than the page"
+      :stop_past_margin(index) => "stop {index} is past the right margin"
+      :stop_out_of_order(index) => "stop {index} isn't to the right of the one before it"
+    }
+  }
+}
+
+// The stops have to be in order from left to right. They aren't sorted for you, because that would
+// change which tab goes to which stop.
+pub fn Ruler.new(width: Length, take stops: List<Stop>, number_zone: Length, gap: Length) -> Ruler
+    fails RulerError {
+  if number_zone > width { fail :zone_wider_than_page }
+  for index, stop in stops {
+    if stop.at > width { fail :stop_past_margin(index) }
+    if index > 0 and stop.at <= stops[index - 1].at { fail :stop_out_of_order(index) }
+  }
+
+  Ruler { width, stops, number_zone, gap }
+}
+
+// Where the number zone begins.
+pub fn Ruler.zone_start(self) -> Length { @width - @number_zone }

@@ -1,0 +1,23 @@
+fn ruler_with(positions: [Length], number_zone: Length = 4) -> Ruler {
+  Ruler.new(width: 40, stops: positions.map(at => Stop { at }), number_zone: number_zone, gap: 1)
+}
+
+test "stops may be anywhere from one margin to the other" {
+  expect ruler_with([0, 39, 40]).stops.size == 3
+  expect ruler_with([]).stops.is_empty()
+}
+
+test "the number zone is measured from the right margin" {
+  expect ruler_with([]).zone_start() == 36
+  expect ruler_with([], number_zone: 0).zone_start() == 40
+  expect ruler_with([], number_zone: 40).zone_start() == 0
+}
+
+test "a ruler that makes no sense is refused" {
+  expect ruler_with([10, 41]) fails :stop_past_margin(1)
+  expect ruler_with([10, 20, 15]) fails :stop_out_of_order(2)
+  expect ruler_with([10, 10]) fails :stop_out_of_order(1)
+  expect ruler_with([], number_zone: 41) fails :zone_wider_than_page
+}
+
+expect "{RulerError.stop_past_margin(1)}" == "stop 1 is past the right margin"
