@@ -1,0 +1,70 @@
+part of tabstops
+
+// Something that's never split between lines. The space before it is dropped at the start of a
+// line. Its text is only carried along for you, and plays no part in the layout.
+pub data Word { width: Length, space_before: Length = 0, text: Text = "" }
+
+// What stands between two tabs. `point` is how far its decimal point is from its left edge. A piece
+// with no words skips a stop.
+pub data Piece { words: List<Word>, point: Length? = none }
+
+// The first piece starts at `indent`, the second belongs to the ruler's first stop, and so on.
+pub data Entry { pieces: List<Piece>, indent: Length = 0 }
+
+// Splits text into pieces at its tabs, and measures them as `Piece.of_text` does.
+pub fn Entry.of_text(
+  text: Str,
+  measure: fn(Str) -> Length,
+  indent: Length = 0,
+  decimal_mark: Char = '.',
+) -> Entry {
+  Entry { pieces: text.split('\t').map(part => Piece.of_text(part, measure, decimal_mark)), indent }
+}
+
+// Splits text into words at ASCII whitespace, and measures them. Each run of whitespace counts as
+// one space, and none is kept at the ends. To keep two words together, join them with U+00A0.
+pub fn Piece.of_text(text: Str, measure: fn(Str) -> Length, decimal_mark: Char = '.') -> Piece {
+  space_before = measure(" ")
+  words = text.words().map(word => Word { width: measure(word), space_before, text: word })
+  point = before_point(joined(words), decimal_mark).map(start => measure(start))
+  Piece { words, point }
+}
+
+pub fn Piece.is_empty(self) -> Bool { @words.is_empty() }
+
+fn joined(words: [Word]) -> Text { words.map(word => word.text).join(" ") }
+
+// Returns the text up to where the first number has its decimal mark, or would have one.
+fn before_point(text: Str, mark: Char) -> Text? {
+  chars = text.char_list()
+  first_digit = try chars.find_where(unicode.is_digit)
+  point = if starts_with_mark(chars[..first_digit], mark) {
+    first_digit - 1
+  } else {
+    whole_part_end(chars, first_digit, mark)
+  }
+
+  var start = ""
+  for char in chars[..point] { start.push_char(char) }
+  start
+}
+
+// Whether the number that follows `before` is one such as ".5". In "Rs.5" the period ends a word.
+fn starts_with_mark(before: [Char], mark: Char) -> Bool {
+  before.last() == mark and not (before.size > 1 and unicode.is_letter(before[before.size - 2]))
+}
+
+fn whole_part_end(chars: [Char], first_digit: Size, mark: Char) -> Size {
+  for at in first_digit..chars.size {
+    is_between_groups = chars[at] != mark
+      and is_group_separator(chars[at])
+      and chars.get(at + 1) is some(next)
+      and unicode.is_digit(next)
+    if not unicode.is_digit(chars[at]) and not is_between_groups { return at }
+  }
+
+  chars.size
+}
+
+// What may stand between the thousands of a number.
+fn is_group_separator(char: Char) -> Bool { char is ',' | '.' | '\'' | '’' or char.is_space() }

@@ -1,0 +1,55 @@
+fn ten_for_each_char(text: Str) -> Length { 10 * text.char_count() }
+
+test "text is split into pieces at tabs, and into words at spaces" {
+  entry = Entry.of_text("  Pea   soup \t\t4", ten_for_each_char, indent: 5)
+  expect entry.indent == 5
+  expect entry.pieces.map(piece => joined(piece.words)) == ["Pea soup", "", "4"]
+  expect entry.pieces[0].words == [
+    Word { width: 30, space_before: 10, text: "Pea" },
+    Word { width: 40, space_before: 10, text: "soup" },
+  ]
+
+  expect entry.pieces[1].is_empty()
+}
+
+test "a no-break space keeps two words together" {
+  expect Piece.of_text("Op.\u{a0}27 No.\u{a0}2", ten_for_each_char).words.size == 2
+}
+
+test "a piece's point is measured from its left edge" {
+  expect Piece.of_text(" €   12.50", ten_for_each_char).point == 40
+  expect Entry.of_text("\t1.200,5", ten_for_each_char, decimal_mark: ',').pieces[1].point == 50
+  expect Piece.of_text("free", ten_for_each_char).point is none
+}
+
+test "the point is the first number's decimal mark" {
+  expect before_point("12.50", '.') == "12"
+  expect before_point("$1,200.50", '.') == "$1,200"
+  expect before_point("1 200,50 €", ',') == "1 200"
+  expect before_point("1\u{202f}200,50", ',') == "1\u{202f}200"
+  expect before_point("1’200.–", '.') == "1’200"
+  expect before_point("3.20 per 0.5 l", '.') == "3"
+  expect before_point("١٢٫٥", '٫') == "١٢"
+  expect before_point(".5", '.') == ""
+  expect before_point("$.50", '.') == "$"
+}
+
+test "a whole number's point comes after its last digit" {
+  expect before_point("12", '.') == "12"
+  expect before_point("(1,200)", '.') == "(1,200"
+  expect before_point("12, or less", '.') == "12"
+  expect before_point("12 per 0.5 l", '.') == "12"
+}
+
+test "a period that ends a word isn't a decimal point" {
+  expect before_point("Rs.12.50", '.') == "Rs.12"
+  expect before_point("ca. 12", '.') == "ca. 12"
+  expect before_point("n.a.", '.') is none
+}
+
+test "any text can be measured" (text: Text, mark: Char) {
+  entry = Entry.of_text(text, ten_for_each_char, decimal_mark: mark)
+  expect entry.pieces.size == text.count("\t") + 1
+  expect entry.pieces.flat_map(piece => piece.words.map(word => word.text))
+    == text.words().map(word => copy word)
+}
