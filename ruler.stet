@@ -13,6 +13,8 @@ pub type Ruler {
   pub readonly number_zone: Length,
   // The least room between two things on a line.
   pub readonly gap: Length,
+  // How far the later lines of a wrapped, left-aligned piece are indented from its first.
+  pub readonly hang: Length,
 } where number_zone <= width
 
 // A number in one of these cases is the index of the stop that's at fault.
@@ -30,15 +32,20 @@ RulerError is Shown {
 
 // The stops have to be in order from left to right. They aren't sorted for you, because that would
 // change which tab goes to which stop.
-pub fn Ruler.new(width: Length, take stops: List<Stop>, number_zone: Length, gap: Length) -> Ruler
-    fails RulerError {
+pub fn Ruler.new(
+  width: Length,
+  take stops: List<Stop>,
+  number_zone: Length,
+  gap: Length,
+  hang: Length = 0,
+) -> Ruler fails RulerError {
   if number_zone > width { fail :zone_wider_than_page }
   for index, stop in stops {
     if stop.at > width { fail :stop_past_margin(index) }
     if index > 0 and stop.at <= stops[index - 1].at { fail :stop_out_of_order(index) }
   }
 
-  Ruler { width, stops, number_zone, gap }
+  Ruler { width, stops, number_zone, gap, hang }
 }
 
 // Where the number zone begins.

@@ -1,0 +1,93 @@
+// How one piece is set at one stop, with no regard to its neighbors.
+
+part of tabstops
+
+// - `:aligned`: It's exactly where its stop, and any hanging indent, put it.
+// - `:shifted`: It had to leave that place to stay inside the margins or out of the number zone.
+// - `:too_wide`: It's one word that's wider than all the room left of the zone, from a piece that's
+//   wider than the page. It starts at the left margin, and may cross the right one.
+pub type Fit = aligned | shifted | too_wide
+
+// The words `from..to` of a piece, which share a line.
+data Row { from: Size, to: Size, x: Length, width: Length, fit: Fit }
+
+fn Row.end(self) -> Int { @x + @width }
+
+// Wraps a piece clear of the number zone if all of its lines can stay aligned. If they can't, it's
+// left whole where the page is wide enough, which is also how a number gets into the zone.
+fn Ruler.rows(self, piece: Piece, stop: Stop) -> List<Row> {
+  require not piece.is_empty()
+
+  wrapped = @wrapped(piece, stop, @zone_start())
+  if not are_aligned(wrapped) and @whole(piece, stop) is some(row) { [row] } else { wrapped }
+}
+
+fn are_aligned(rows: [Row]) -> Bool { rows.all(row => row.fit is :aligned) }
+
+// Sets a piece on one line. Returns none if it's wider than the page.
+fn Ruler.whole(self, piece: Piece, stop: Stop) -> Row? {
+  require not piece.is_empty()
+
+  (to, width) = piece.fill(0, @width)
+  if to < piece.words.size or width > @width { return none }
+
+  aligned_x = stop.aligned_x(width, piece.point else width)
+  x = aligned_x.clamp(0, @width - width)
+  Row { from: 0, to, x, width, fit: if x == aligned_x { :aligned } else { :shifted } }
+}
+
+// Breaks a piece into lines that end by `limit`, with as many words on each as will fit.
+fn Ruler.wrapped(self, piece: Piece, stop: Stop, limit: Length) -> List<Row> {
+  var rows = List<Row>(), from: Size = 0
+  while from < piece.words.size {
+    hang = if from > 0 and stop.align is :left { @hang } else { 0 }
+    (to, width) = piece.fill(from, stop.room(limit) - hang)
+    aligned_x = stop.aligned_x(width, point: width) + hang
+    x = aligned_x.clamp(0, max(limit - width, 0))
+
+    // Only a whole piece has a decimal point to align, so these lines just end at such a stop.
+    is_aligned = x == aligned_x and stop.align is not :decimal
+    fit: Fit = if width > limit { :too_wide } else if is_aligned { :aligned } else { :shifted }
+    rows.push(Row { from, to, x, width, fit })
+    from = to
+  }
+
+  rows
+}
+
+// Takes the word at `from`, and as many more as fit in `room`. Returns the index after the last of
+// them, and their width.
+fn Piece.fill(self, from: Size, room: Int) -> (Size, Length) {
+  require from < @words.size, room <= 1 << 60
+
+  var width = @words[from].width
+  for to in from + 1..@words.size {
+    longer = width + @words[to].space_before + @words[to].width
+    if longer > room { return (to, width) }
+    width = longer
+  }
+
+  (@words.size, width)
+}
+
+// Where a line starts if it's aligned at this stop. Centering gives an odd unit to the right side.
+fn Stop.aligned_x(self, width: Length, point: Length) -> Int {
+  match @align {
+    :left => @at
+    :right => @at - width
+    :center => @at - width / 2
+    :decimal => @at - point
+  }
+}
+
+// How wide a line at this stop may be if it has to end by `limit`. From a stop that's past the
+// limit, every line is shifted anyway, so it may as well be full.
+fn Stop.room(self, limit: Length) -> Int {
+  if @at >= limit { return limit }
+
+  match @align {
+    :left => limit - @at
+    :right | :decimal => @at
+    :center => min(2 * @at + 1, 2 * (limit - @at))
+  }
+}

@@ -1,0 +1,55 @@
+// Returns the place, text and fit of each row, on a page of 20 whose zone begins at 16.
+fn rows_at(at: Length, align: Align, text: Str) -> List<(Int, Text, Fit)> {
+  ruler = Ruler.new(width: 20, stops: [], number_zone: 4, gap: 1, hang: 2)
+  piece = Piece.of_text(text, word => word.size)
+  ruler.rows(piece, Stop { at, align })
+    .map(row => (Int(row.x), joined(piece.words[row.from..row.to]), row.fit))
+}
+
+test "each kind of stop aligns its own point of a piece" {
+  expect rows_at(10, :left, "12.5") == [(10, "12.5", :aligned)]
+  expect rows_at(10, :right, "12.5") == [(6, "12.5", :aligned)]
+  expect rows_at(10, :center, "12.5") == [(8, "12.5", :aligned)]
+  expect rows_at(10, :center, "123.5") == [(8, "123.5", :aligned)]
+  expect rows_at(10, :decimal, "123.5") == [(7, "123.5", :aligned)]
+  expect rows_at(10, :decimal, "free") == [(6, "free", :aligned)]
+}
+
+test "text may touch the zone, and wraps as soon as it would enter it" {
+  expect rows_at(4, :left, "aaaaa bbbbbb") == [(4, "aaaaa bbbbbb", :aligned)]
+  expect rows_at(4, :left, "aaaaa bbbbbbb") == [(4, "aaaaa", :aligned), (6, "bbbbbbb", :aligned)]
+}
+
+test "right-aligned and centered lines wrap without a hanging indent" {
+  expect rows_at(8, :right, "aaa bbbb cc") == [(0, "aaa bbbb", :aligned), (6, "cc", :aligned)]
+  expect rows_at(12, :center, "aaa bbbb cc") == [(8, "aaa bbbb", :aligned), (11, "cc", :aligned)]
+  expect rows_at(3, :center, "aaa bbb cc") == [(0, "aaa bbb", :aligned), (2, "cc", :aligned)]
+}
+
+test "a number stays whole" {
+  expect rows_at(20, :right, "12, 14, 100-102") == [(5, "12, 14, 100-102", :aligned)]
+  expect rows_at(12, :decimal, "1.50 a kilo") == [(9, "1.50 a kilo", :shifted)]
+}
+
+test "a piece is shifted to stay inside the margins" {
+  expect rows_at(18, :left, "1234") == [(16, "1234", :shifted)]
+  expect rows_at(2, :right, "1234") == [(0, "1234", :shifted)]
+}
+
+test "a piece that can't wrap clear of the zone isn't wrapped if the page can hold it" {
+  expect rows_at(0, :left, "a bbbbbbbbbbbbbbbbb") == [(0, "a bbbbbbbbbbbbbbbbb", :aligned)]
+}
+
+test "a piece that's wider than the page wraps clear of the zone, whatever its stop" {
+  expect rows_at(4, :left, "aaaaaa bbbbbbbbbbbbbbb")
+    == [(4, "aaaaaa", :aligned), (1, "bbbbbbbbbbbbbbb", :shifted)]
+  expect rows_at(20, :right, "100, 200, 300, 400, 500")
+    == [(2, "100, 200, 300,", :shifted), (8, "400, 500", :shifted)]
+}
+
+test "only the word that's too wide is reported" {
+  expect rows_at(4, :left, "x".repeat(20)) == [(0, "x".repeat(20), :shifted)]
+  expect rows_at(4, :left, "x".repeat(21)) == [(0, "x".repeat(21), :too_wide)]
+  expect rows_at(4, :left, "see {"x".repeat(17)} too")
+    == [(4, "see", :aligned), (0, "x".repeat(17), :too_wide), (6, "too", :aligned)]
+}
