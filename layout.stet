@@ -19,8 +19,8 @@ pub data Span {
 
 pub fn Span.end(self) -> Int { @x + @width }
 
-// The spans are in reading order.
-pub data Layout { spans: List<Span> }
+// Both lists are in reading order.
+pub data Layout { spans: List<Span>, leaders: List<Dots> }
 
 // An empty entry takes one line.
 pub fn Layout.line_count(self) -> Int { (@spans.last()?.line else 0) + 1 }
@@ -56,7 +56,8 @@ pub fn Ruler.set(self, entry: Entry) -> Layout fails NoStop {
     }
   }
 
-  Layout { spans }
+  leaders = @leaders(spans, entry.indent)
+  Layout { spans, leaders }
 }
 
 fn Ruler.own_stop(self, entry: Entry, index: Size) -> Stop {

@@ -1,13 +1,5 @@
 import ./monospace
-
-// The page is 30 cells wide, and its zone begins at 25.
-fn page_with(take stops: List<Stop>) -> Ruler {
-  Ruler.new(width: 30, stops, number_zone: 5, gap: 1, hang: 2)
-}
-
-fn picture(ruler: Ruler, entries: [Str]) -> Text {
-  entries.flat_map(text => monospace.lines(ruler, monospace.entry(text))).join("\n")
-}
+import ./pictures { page_with, picture }
 
 fn contents() -> Ruler { page_with([Stop { at: 4 }, Stop { at: 30, align: :right }]) }
 

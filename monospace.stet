@@ -3,30 +3,49 @@
 pub module
 
 import unicode
-import ./tabstops { Entry, Length, NoStop, Ruler }
+import ./tabstops { Entry, Grid, Length, NoStop, Ruler }
+
+// A dot in every other cell.
+pub const spaced_dots: Grid = Grid { pitch: 2, dot_width: 1 }
 
 // Measures a line whose pieces are separated by tabs.
 pub fn entry(text: Str, indent: Length = 0, decimal_mark: Char = '.') -> Entry {
   Entry.of_text(text, word => unicode.display_width(word), indent, decimal_mark)
 }
 
-// Sets an entry that was measured in cells, and returns its lines. A word that's too wide is drawn
-// in full, so call `ruler.set` if you need to know of one.
-pub fn lines(ruler: Ruler, entry: Entry) -> List<Text> fails NoStop {
+// Sets an entry that was measured in cells, and returns its lines. `dot` has to be as wide as the
+// grid says. A word that's too wide is drawn in full, so call `ruler.set` to find out about one.
+pub fn lines(ruler: Ruler, entry: Entry, dot: Str = ".") -> List<Text> fails NoStop {
+  require unicode.display_width(dot) == ruler.grid.dot_width
+
   layout = ruler.set(entry)
-  var drawn = List.filled(layout.line_count(), Line {})
+  var marks = List.filled(layout.line_count(), List<Mark>())
   for span in layout.spans {
-    drawn[span.line].write(span.x, entry.text_of(span), span.width)
+    marks[span.line].push(Mark { x: span.x, width: span.width, text: entry.text_of(span) })
   }
 
-  drawn.map(line => line.text)
+  for dots in layout.leaders {
+    for n in 0..dots.count {
+      marks[dots.line].push(Mark {
+        x: dots.x + n * dots.pitch,
+        width: ruler.grid.dot_width,
+        text: dot,
+      })
+    }
+  }
+
+  marks.map(draw)
 }
 
-// `end` is how many cells the text takes up.
-type Line { text: Text = "", end: Int = 0 }
+data Mark { x: Length, width: Length, text: Text }
 
-fn Line.write(edit self, x: Int, text: Str, width: Int) {
-  @text.add(" ".repeat(x - @end))
-  @text.add(text)
-  @end = x + width
+fn draw(marks: List<Mark>) -> Text {
+  var line = "", end = 0
+  for mark in marks.sorted_by(mark => mark.x) {
+    line.add(" ".repeat(mark.x - end))
+    line.add(mark.text)
+    end = mark.x + mark.width
+  }
+
+  line
 }

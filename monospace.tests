@@ -1,7 +1,8 @@
-import ./tabstops { Stop }
+import ./tabstops { Grid, Stop }
 
 fn ruler() -> Ruler {
-  Ruler.new(width: 12, stops: [Stop { at: 10, align: :decimal }], number_zone: 4, gap: 1)
+  stops = [Stop { at: 10, align: :decimal }]
+  Ruler.new(width: 12, stops, number_zone: 4, gap: 1, grid: spaced_dots)
 }
 
 test "a wide character takes two cells, and an accent takes none" {
@@ -14,3 +15,9 @@ test "an entry keeps its indent and its decimal mark" {
 }
 
 test "an empty entry is a blank line" { expect lines(ruler(), entry("")) == [""] }
+
+test "a leader can be drawn with any mark" {
+  stops = [Stop { at: 12, align: :right, has_leader: true }]
+  wide = Ruler.new(width: 12, stops, number_zone: 2, gap: 0, grid: Grid { pitch: 2, dot_width: 2 })
+  expect lines(wide, entry("序\t1"), dot: "・") == ["序・・・・ 1"]
+}

@@ -13,16 +13,15 @@ data Row { from: Size, to: Size, x: Length, width: Length, fit: Fit }
 
 fn Row.end(self) -> Int { @x + @width }
 
-// Wraps a piece clear of the number zone if all of its lines can stay aligned. If they can't, it's
-// left whole where the page is wide enough, which is also how a number gets into the zone.
+// Wraps a piece clear of the number zone, if it can then start at its stop and no word is too wide.
+// Otherwise it's left whole where the page can hold it, which is how a number gets into the zone.
 fn Ruler.rows(self, piece: Piece, stop: Stop) -> List<Row> {
   require not piece.is_empty()
 
   wrapped = @wrapped(piece, stop, @zone_start())
-  if not are_aligned(wrapped) and @whole(piece, stop) is some(row) { [row] } else { wrapped }
+  wraps_well = wrapped[0].fit is :aligned and wrapped.all(row => row.fit is not :too_wide)
+  if not wraps_well and @whole(piece, stop) is some(row) { [row] } else { wrapped }
 }
-
-fn are_aligned(rows: [Row]) -> Bool { rows.all(row => row.fit is :aligned) }
 
 // Sets a piece on one line. Returns none if it's wider than the page.
 fn Ruler.whole(self, piece: Piece, stop: Stop) -> Row? {
@@ -40,7 +39,7 @@ fn Ruler.whole(self, piece: Piece, stop: Stop) -> Row? {
 fn Ruler.wrapped(self, piece: Piece, stop: Stop, limit: Length) -> List<Row> {
   var rows = List<Row>(), from: Size = 0
   while from < piece.words.size {
-    hang = if from > 0 and stop.align is :left { @hang } else { 0 }
+    hang = if from > 0 { @hang_at(stop) } else { 0 }
     (to, width) = piece.fill(from, stop.room(limit) - hang)
     aligned_x = stop.aligned_x(width, point: width) + hang
     x = aligned_x.clamp(0, max(limit - width, 0))

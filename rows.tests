@@ -1,6 +1,7 @@
 // Returns the place, text and fit of each row, on a page of 20 whose zone begins at 16.
 fn rows_at(at: Length, align: Align, text: Str) -> List<(Int, Text, Fit)> {
-  ruler = Ruler.new(width: 20, stops: [], number_zone: 4, gap: 1, hang: 2)
+  grid = Grid { pitch: 2, dot_width: 1 }
+  ruler = Ruler.new(width: 20, stops: [], number_zone: 4, gap: 1, grid, hang: 2)
   piece = Piece.of_text(text, word => word.size)
   ruler.rows(piece, Stop { at, align })
     .map(row => (Int(row.x), joined(piece.words[row.from..row.to]), row.fit))
@@ -34,6 +35,10 @@ test "a number stays whole" {
 test "a piece is shifted to stay inside the margins" {
   expect rows_at(18, :left, "1234") == [(16, "1234", :shifted)]
   expect rows_at(2, :right, "1234") == [(0, "1234", :shifted)]
+}
+
+test "a long word gives up its hanging indent, and leaves the rest of its piece in place" {
+  expect rows_at(8, :left, "aaaaa bbbbbbb") == [(8, "aaaaa", :aligned), (9, "bbbbbbb", :shifted)]
 }
 
 test "a piece that can't wrap clear of the zone isn't wrapped if the page can hold it" {

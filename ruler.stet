@@ -3,7 +3,8 @@ part of tabstops
 // Which point of a piece goes at its stop. A decimal piece that has no point ends there.
 pub type Align = left | right | center | decimal
 
-pub data Stop { at: Length, align: Align = :left }
+// If a stop has a leader, dots fill the gap before its piece.
+pub data Stop { at: Length, align: Align = :left, has_leader: Bool = false }
 
 // The left margin is at 0, and the right one is at `width`.
 pub type Ruler {
@@ -11,19 +12,25 @@ pub type Ruler {
   pub readonly stops: List<Stop>,
   // The width of the strip inside the right margin that's reserved for numbers.
   pub readonly number_zone: Length,
-  // The least room between two things on a line.
+  // The least room between two pieces on a line, or between a piece and a dot.
   pub readonly gap: Length,
+  pub readonly grid: Grid,
   // How far the later lines of a wrapped, left-aligned piece are indented from its first.
   pub readonly hang: Length,
-} where number_zone <= width
+} where number_zone <= width and 0 < grid.dot_width <= grid.pitch
 
 // A number in one of these cases is the index of the stop that's at fault.
-pub type RulerError = zone_wider_than_page | stop_past_margin(Size) | stop_out_of_order(Size)
+pub type RulerError =
+  | zone_wider_than_page
+  | bad_dot_width
+  | stop_past_margin(Size)
+  | stop_out_of_order(Size)
 
 RulerError is Shown {
   fn text(self) -> Text {
     match self {
       :zone_wider_than_page => "the number zone is wider than the page"
+      :bad_dot_width => "a dot's width has to be between 1 and the grid's pitch"
       :stop_past_margin(index) => "stop {index} is past the right margin"
       :stop_out_of_order(index) => "stop {index} isn't to the right of the one before it"
     }
@@ -37,16 +44,22 @@ pub fn Ruler.new(
   take stops: List<Stop>,
   number_zone: Length,
   gap: Length,
+  grid: Grid,
   hang: Length = 0,
 ) -> Ruler fails RulerError {
   if number_zone > width { fail :zone_wider_than_page }
+  if grid.dot_width == 0 or grid.dot_width > grid.pitch { fail :bad_dot_width }
   for index, stop in stops {
     if stop.at > width { fail :stop_past_margin(index) }
     if index > 0 and stop.at <= stops[index - 1].at { fail :stop_out_of_order(index) }
   }
 
-  Ruler { width, stops, number_zone, gap, hang }
+  Ruler { width, stops, number_zone, gap, grid, hang }
 }
 
 // Where the number zone begins.
 pub fn Ruler.zone_start(self) -> Length { @width - @number_zone }
+
+fn Ruler.hang_at(self, stop: Stop) -> Length {
+  if stop.align is :left { @hang } else { 0 }
+}

@@ -1,5 +1,6 @@
-fn ruler_with(positions: [Length], number_zone: Length = 4) -> Ruler {
-  Ruler.new(width: 40, stops: positions.map(at => Stop { at }), number_zone: number_zone, gap: 1)
+fn ruler_with(positions: [Length], number_zone: Length = 4, dot_width: Length = 1) -> Ruler {
+  stops = positions.map(at => Stop { at })
+  Ruler.new(width: 40, stops, number_zone, gap: 1, grid: Grid { pitch: 2, dot_width })
 }
 
 test "stops may be anywhere from one margin to the other" {
@@ -18,6 +19,7 @@ test "a ruler that makes no sense is refused" {
   expect ruler_with([10, 20, 15]) fails :stop_out_of_order(2)
   expect ruler_with([10, 10]) fails :stop_out_of_order(1)
   expect ruler_with([], number_zone: 41) fails :zone_wider_than_page
+  expect ruler_with([], dot_width: each(0, 3)) fails :bad_dot_width
 }
 
 expect "{RulerError.stop_past_margin(1)}" == "stop 1 is past the right margin"

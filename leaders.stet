@@ -1,0 +1,40 @@
+// How gaps are filled with dots.
+
+part of tabstops
+
+// Every dot's left edge is a multiple of `pitch` from the left margin. A gap that has room for
+// fewer than `min_dots` is left blank, since a lone dot reads as a period or a decimal point.
+pub data Grid { pitch: Length, dot_width: Length, min_dots: Size = 2 }
+
+// A run of `count` dots. The first one's left edge is at `x`, and the rest follow every `pitch`.
+pub data Dots { line: Size, x: Length, count: Int, pitch: Length }
+
+// Returns the runs that lead up to these spans.
+fn Ruler.leaders(self, spans: [Span], indent: Length) -> List<Dots> {
+  var leaders = List<Dots>()
+  for index, span in spans {
+    if span.from > 0 or not span.stop.has_leader { continue }
+    start = if index == 0 { Int(indent) } else { @leader_start(spans[index - 1], span.line) }
+    if @grid.dots(span.line, start, span.x - @gap) is some(dots) { leaders.push(dots) }
+  }
+
+  leaders
+}
+
+// On a new line, dots start where the previous piece would have carried on if it had wrapped.
+fn Ruler.leader_start(self, previous: Span, line: Size) -> Int {
+  if previous.line == line { return previous.end() + @gap }
+  previous.x + if previous.from == 0 { @hang_at(previous.stop) } else { 0 }
+}
+
+// Returns all of the grid's dots that lie wholly in `start..end`, if there are enough of them.
+fn Grid.dots(self, line: Size, start: Int, end: Int) -> Dots? {
+  require @pitch > 0, start >= 0, -(1 << 60) <= end <= 1 << 60
+
+  if start > end - @dot_width { return none }
+  first = start.ceil_div(@pitch)
+  last = (end - @dot_width) / @pitch
+  count = last - first + 1
+  if count == 0 or count < @min_dots { return none }
+  Dots { line, x: first * @pitch, count, pitch: @pitch }
+}

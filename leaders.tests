@@ -1,0 +1,54 @@
+import ./monospace
+import ./pictures { page_with, picture }
+
+fn dotted_contents() -> Ruler {
+  page_with([Stop { at: 4 }, Stop { at: 30, align: :right, has_leader: true }])
+}
+
+test "dots line up whatever the text on either side" {
+  expect picture(dotted_contents(), ["1\tAir\t1", "2\tFire\t20", "3\tWater\t300", "Index\t\t412"])
+    == """
+      1   Air . . . . . . . . . .  1
+      2   Fire  . . . . . . . . . 20
+      3   Water . . . . . . . .  300
+      Index . . . . . . . . . .  412
+      """
+}
+
+test "only the line that has the number has dots" {
+  entries = ["1\tThe long way round the world\t7", "2\t{"x".repeat(25)}\t9"]
+  expect picture(dotted_contents(), entries) == """
+    1   The long way round
+          the world . . . . . .  7
+    2   xxxxxxxxxxxxxxxxxxxxxxxxx
+          . . . . . . . . . . .  9
+    """
+}
+
+test "a leader runs to the first line of a piece that wraps" {
+  ruler = page_with([Stop { at: 12, has_leader: true }])
+  expect picture(ruler, ["Host\tThe Mayor of Casterbridge"]) == """
+    Host  . . . The Mayor of
+                 Casterbridge
+    """
+}
+
+test "no dots lead to nothing, and they may start at the indent" {
+  expect picture(dotted_contents(), ["Part One\t\t"]) == "Part One"
+  expect dotted_contents().set(monospace.entry("\t\t9", indent: 21)).leaders
+    == [Dots { line: 0, x: 22, count: 3, pitch: 2 }]
+}
+
+test "a gap is filled with every dot that fits in it" {
+  grid = Grid { pitch: 10, dot_width: 3 }
+  expect grid.dots(0, 10, 33) == Dots { line: 0, x: 10, count: 3, pitch: 10 }
+  expect grid.dots(0, 11, 33) == Dots { line: 0, x: 20, count: 2, pitch: 10 }
+  expect grid.dots(0, 10, 32) == Dots { line: 0, x: 10, count: 2, pitch: 10 }
+  expect grid.dots(0, 10, -5) is none
+}
+
+test "a lone dot is left out, unless the grid allows one" {
+  expect Grid { pitch: 10, dot_width: 3 }.dots(0, 11, 32) is none
+  expect Grid { pitch: 10, dot_width: 3, min_dots: 1 }.dots(0, 11, 32)?.count == 1
+  expect Grid { pitch: 10, dot_width: 3, min_dots: 0 }.dots(0, 11, 22) is none
+}

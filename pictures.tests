@@ -1,0 +1,13 @@
+// Helpers for tests that show a layout as text.
+
+import ./monospace
+import ./tabstops { Ruler, Stop }
+
+// The page is 30 cells wide, and its zone begins at 25.
+pub fn page_with(take stops: List<Stop>) -> Ruler {
+  Ruler.new(width: 30, stops, number_zone: 5, gap: 1, grid: monospace.spaced_dots, hang: 2)
+}
+
+pub fn picture(ruler: Ruler, entries: [Str]) -> Text {
+  entries.flat_map(text => monospace.lines(ruler, monospace.entry(text))).join("\n")
+}
