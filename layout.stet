@@ -48,7 +48,7 @@ pub fn Ruler.set(self, entry: Entry) -> Layout fails NoStop {
   var spans = List<Span>()
   for index, piece in entry.pieces {
     if piece.is_empty() { continue }
-    stop = @own_stop(entry, index)
+    stop = @choose_stop(entry, index, spans.last())
     for row in @rows(piece, stop) {
       Row { from, to, x, width, fit } = row
       line = @line_for(row, spans.last())
@@ -60,14 +60,8 @@ pub fn Ruler.set(self, entry: Entry) -> Layout fails NoStop {
   Layout { spans, leaders }
 }
 
-fn Ruler.own_stop(self, entry: Entry, index: Size) -> Stop {
-  require index <= @stops.size
-
-  if index == 0 { Stop { at: entry.indent } } else { @stops[index - 1] }
-}
-
 // A piece's first row shares the line before it if it's clear of what's there.
 fn Ruler.line_for(self, row: Row, previous: Span?) -> Int {
   last = previous else return 0
-  if row.from == 0 and row.x >= last.end() + @gap { last.line } else { last.line + 1 }
+  if row.from == 0 and @is_clear(row, last.end()) { last.line } else { last.line + 1 }
 }

@@ -1,0 +1,50 @@
+// What happens when a piece is too long for the one after it.
+
+part of tabstops
+
+// A piece that has to start a new line goes back to its own stop.
+fn Ruler.choose_stop(self, entry: Entry, index: Size, previous: Span?) -> Stop {
+  if previous is some(span) and @stop_after(entry, index, span.end()) is some(stop) { return stop }
+  @own_stop(entry, index)
+}
+
+fn Ruler.own_stop(self, entry: Entry, index: Size) -> Stop {
+  require index <= @stops.size
+
+  if index == 0 { Stop { at: entry.indent } } else { @stops[index - 1] }
+}
+
+// Returns the stop at which a piece can start on a line that's taken up to `taken`. That's its own
+// stop, or else the first spare one where it fits whole. Returns none if it needs a new line.
+fn Ruler.stop_after(self, entry: Entry, index: Size, taken: Int) -> Stop? {
+  piece = entry.pieces[index]
+  own = @own_stop(entry, index)
+  if @is_clear(@rows(piece, own)[0], taken) { return own }
+
+  for stop in @spare_stops(entry, index) {
+    if @whole(piece, stop) is some(row)
+        and row.fit is :aligned
+        and row.end() <= @zone_start()
+        and @is_clear(row, taken) {
+      return stop
+    }
+  }
+
+  none
+}
+
+fn Ruler.is_clear(self, row: Row, taken: Int) -> Bool { taken <= row.x - @gap }
+
+// Returns the later stops that a piece may take. It stays among the text stops next to its own, and
+// leaves one of them for each later piece that belongs there.
+fn Ruler.spare_stops(self, entry: Entry, index: Size) -> List<Stop> {
+  onward = @stops[index - 1..]
+  text_stops = onward.find_where(stop => @is_for_numbers(stop)) else onward.size
+  needed = entry.pieces[index..].first_items(text_stops).count(piece => not piece.is_empty())
+  copy onward[1..][..text_stops - needed]
+}
+
+// A number's column says what it means, so no piece moves to or from such a stop.
+fn Ruler.is_for_numbers(self, stop: Stop) -> Bool {
+  stop.at >= @zone_start() or stop.align is :decimal
+}
