@@ -2,6 +2,30 @@
 
 part of tabstops
 
+// A piece can wrap before the next one's place, or run on as far as the zone and make the next one
+// move. It wraps unless that would take more lines.
+fn Ruler.choose_rows(self, entry: Entry, index: Size, stop: Stop) -> List<Row> {
+  piece = entry.pieces[index]
+  run_on = @rows(piece, stop)
+  next = entry.piece_after(index) else return run_on
+  next_x = @rows(entry.pieces[next], @own_stop(entry, next))[0].x
+
+  // Clearing the zone is enough if the next piece starts well inside it.
+  limit = next_x - @gap
+  if limit < 0 or limit >= @zone_start() { return run_on }
+
+  in_column = @wrapped(piece, stop, limit)
+  is_next_pushed = @stop_after(entry, next, run_on[run_on.size - 1].end()) is none
+  run_on_lines = run_on.size + if is_next_pushed { 1 } else { 0 }
+  fits_column = in_column.all(row => row.fit is :aligned)
+  if fits_column and in_column.size <= run_on_lines { in_column } else { run_on }
+}
+
+// Returns the index of the next piece that has any words.
+fn Entry.piece_after(self, index: Size) -> Size? {
+  index + 1 + try @pieces[index + 1..].find_where(piece => not piece.is_empty())
+}
+
 // A piece that has to start a new line goes back to its own stop.
 fn Ruler.choose_stop(self, entry: Entry, index: Size, previous: Span?) -> Stop {
   if previous is some(span) and @stop_after(entry, index, span.end()) is some(stop) { return stop }

@@ -1,3 +1,4 @@
+import ./monospace
 import ./pictures { page_with, picture }
 
 fn every_sixth() -> Ruler {
@@ -42,4 +43,51 @@ test "a price doesn't move to the next size's column" {
     Frappuccino
                3.50
     """
+}
+
+fn program() -> Ruler { page_with([Stop { at: 15 }, Stop { at: 30, align: :right }]) }
+
+test "a piece wraps inside its column if pushing the next one would save no line" {
+  expect picture(program(), ["Sonata in B minor\tLiszt\t30"]) == """
+    Sonata in B
+      minor        Liszt        30
+    """
+}
+
+test "a piece runs on and pushes the next one if that saves a line" {
+  expect picture(program(), [
+    "Three pretty old songs\tAnon\t9",
+    "Four serious lullabies\tBrahms\t18",
+  ]) == """
+    Three pretty
+      old songs    Anon          9
+    Four serious
+      lullabies    Brahms       18
+    """
+
+  expect picture(program(), ["Symphonic country dances\tBax\t35"]) == """
+    Symphonic country dances
+                   Bax          35
+    """
+}
+
+test "a piece runs on if the next one has a stop to spare, since that takes just one line" {
+  expect picture(every_sixth(), ["ab cd ef\tg", "ab cd ef\tg\th\ti"]) == """
+    ab cd ef    g
+    ab cd
+      ef  g     h     i
+    """
+}
+
+test "a title wraps early to clear a number that's wider than the zone" {
+  ruler = page_with([Stop { at: 30, align: :right, has_leader: true }])
+  expect picture(ruler, ["Notes on the second part\t1201-1240"]) == """
+    Notes on the second
+      part  . . . . . .  1201-1240
+    """
+}
+
+test "a word that's wider than its column pushes the next piece" {
+  layout = program().set(monospace.entry("Kindertotenlieder I\tMahler\t25"))
+  expect layout.spans.map(span => (span.line, span.x)) == [(0, 0), (1, 15), (1, 28)]
 }

@@ -49,7 +49,7 @@ pub fn Ruler.set(self, entry: Entry) -> Layout fails NoStop {
   for index, piece in entry.pieces {
     if piece.is_empty() { continue }
     stop = @choose_stop(entry, index, spans.last())
-    for row in @rows(piece, stop) {
+    for row in @choose_rows(entry, index, stop) {
       Row { from, to, x, width, fit } = row
       line = @line_for(row, spans.last())
       spans.push(Span { line, x, width, piece: index, from, to, stop, fit })
