@@ -17,6 +17,8 @@ fn Row.end(self) -> Int { @x + @width }
 // Otherwise it's left whole where the page can hold it, which is how a number gets into the zone.
 fn Ruler.rows(self, piece: Piece, stop: Stop) -> List<Row> {
   require not piece.is_empty()
+  claim hold_words(result, piece.words.size)
+  claim every row in result { is_sound(row, piece, stop, self) }
 
   wrapped = @wrapped(piece, stop, @zone_start())
   wraps_well = wrapped[0].fit is :aligned and wrapped.all(row => row.fit is not :too_wide)
@@ -26,6 +28,10 @@ fn Ruler.rows(self, piece: Piece, stop: Stop) -> List<Row> {
 // Sets a piece on one line. Returns none if it's wider than the page.
 fn Ruler.whole(self, piece: Piece, stop: Stop) -> Row? {
   require not piece.is_empty()
+  claim (result is none) == (width_of(piece.words) > @width)
+  claim if result is some(row) {
+    is_whole(row, piece) and row.fit is not :too_wide and is_sound(row, piece, stop, self)
+  }
 
   (to, width) = piece.fill(0, @width)
   if to < piece.words.size or width > @width { return none }
@@ -37,8 +43,14 @@ fn Ruler.whole(self, piece: Piece, stop: Stop) -> Row? {
 
 // Breaks a piece into lines that end by `limit`, with as many words on each as will fit.
 fn Ruler.wrapped(self, piece: Piece, stop: Stop, limit: Length) -> List<Row> {
+  claim hold_words(result, piece.words.size)
+  claim every row in result { is_wrapped(row, piece, stop, self, limit) }
+
   var rows = List<Row>(), from: Size = 0
   while from < piece.words.size {
+    invariant from <= piece.words.size and hold_words(rows, from)
+    invariant every row in rows { is_wrapped(row, piece, stop, self, limit) }
+
     hang = if from > 0 { @hang_at(stop) } else { 0 }
     (to, width) = piece.fill(from, stop.room(limit) - hang)
     aligned_x = stop.aligned_x(width, point: width) + hang
@@ -58,9 +70,14 @@ fn Ruler.wrapped(self, piece: Piece, stop: Stop, limit: Length) -> List<Row> {
 // them, and their width.
 fn Piece.fill(self, from: Size, room: Int) -> (Size, Length) {
   require from < @words.size, room <= 1 << 60
+  claim from < result.0 <= @words.size and result.1 == width_of(@words[from..result.0])
+  claim result.0 == from + 1 or result.1 <= room
+  claim result.0 == @words.size or width_of(@words[from..result.0 + 1]) > room
 
   var width = @words[from].width
   for to in from + 1..@words.size {
+    invariant width == width_of(@words[from..to]) and (to == from + 1 or width <= room)
+
     longer = width + @words[to].space_before + @words[to].width
     if longer > room { return (to, width) }
     width = longer
@@ -88,5 +105,16 @@ fn Stop.room(self, limit: Length) -> Int {
     :left => limit - @at
     :right | :decimal => @at
     :center => min(2 * @at + 1, 2 * (limit - @at))
+  }
+}
+
+// What's known of a row that was wrapped to end by `limit`.
+spec fn is_wrapped(row: Row, piece: Piece, stop: Stop, ruler: Ruler, limit: Int) -> Bool {
+  is_measured(row, piece) and match row.fit {
+    :aligned => row.x + row.width <= limit and would_align(row.x, row, piece, stop, ruler)
+    :shifted => row.x + row.width <= limit
+      and (stop.align is :decimal
+        or every x in 0..=limit - row.width { not would_align(x, row, piece, stop, ruler) })
+    :too_wide => row.to == row.from + 1 and row.x == 0 and row.width > limit
   }
 }

@@ -5,7 +5,7 @@ pub module
 
 import unicode
 
-part ruler, entry, rows, choices, layout, leaders
+part ruler, entry, rows, choices, layout, leaders, rules
 
 // A width, or a distance from the left margin, in any unit that's fine enough to count in whole
 // numbers, such as a terminal's cells or thousandths of a point. The limit leaves room to add a few
