@@ -5,6 +5,10 @@ part of tabstops
 // A piece can wrap before the next one's place, or run on as far as the zone and make the next one
 // move. It wraps unless that would take more lines.
 fn Ruler.choose_rows(self, entry: Entry, index: Size, stop: Stop) -> List<Row> {
+  proved require has_stops(entry, self) and has_words(entry, index)
+  claim hold_words(result, entry.pieces[index].words.size)
+  claim every row in result { is_sound(row, entry.pieces[index], stop, self) }
+
   piece = entry.pieces[index]
   run_on = @rows(piece, stop)
   next = entry.piece_after(index) else return run_on
@@ -28,6 +32,11 @@ fn Entry.piece_after(self, index: Size) -> Size? {
 
 // A piece that has to start a new line goes back to its own stop.
 fn Ruler.choose_stop(self, entry: Entry, index: Size, previous: Span?) -> Stop {
+  proved require has_words(entry, index)
+    and index <= @stops.size
+    and (index > 0 or previous is none)
+  claim may_use(result, index, entry, self)
+
   if previous is some(span) and @stop_after(entry, index, span.end()) is some(stop) { return stop }
   @own_stop(entry, index)
 }
@@ -41,6 +50,9 @@ fn Ruler.own_stop(self, entry: Entry, index: Size) -> Stop {
 // Returns the stop at which a piece can start on a line that's taken up to `taken`. That's its own
 // stop, or else the first spare one where it fits whole. Returns none if it needs a new line.
 fn Ruler.stop_after(self, entry: Entry, index: Size, taken: Int) -> Stop? {
+  proved require has_words(entry, index) and 0 < index <= @stops.size
+  claim if result is some(stop) { may_use(stop, index, entry, self) }
+
   piece = entry.pieces[index]
   own = @own_stop(entry, index)
   if @is_clear(@rows(piece, own)[0], taken) { return own }
@@ -62,6 +74,9 @@ fn Ruler.is_clear(self, row: Row, taken: Int) -> Bool { taken <= row.x - @gap }
 // Returns the later stops that a piece may take. It stays among the text stops next to its own, and
 // leaves one of them for each later piece that belongs there.
 fn Ruler.spare_stops(self, entry: Entry, index: Size) -> List<Stop> {
+  proved require has_words(entry, index) and 0 < index <= @stops.size
+  claim every stop in result { may_use(stop, index, entry, self) }
+
   onward = @stops[index - 1..]
   text_stops = onward.find_where(stop => @is_for_numbers(stop)) else onward.size
   needed = entry.pieces[index..].first_items(text_stops).count(piece => not piece.is_empty())

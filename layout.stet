@@ -41,23 +41,56 @@ NoStop is Shown {
 
 // Lays out one entry.
 pub fn Ruler.set(self, entry: Entry) -> Layout fails NoStop {
+  claim fails == not has_stops(entry, self)
+  claim if succeeds { never_overlap(result.spans, @gap) }
+  claim if succeeds {
+    every span in result.spans { is_in_place(span, entry, self) }
+  }
+
+  claim if succeeds {
+    hold_entry(result.spans, entry, position(entry, entry.pieces.size, 0))
+  }
+
   for index, piece in entry.pieces {
     if index > @stops.size and not piece.is_empty() { fail NoStop { piece: index } }
   }
 
+  spans = @spans(entry)
+  leaders = @leaders(spans, entry.indent)
+  Layout { spans, leaders }
+}
+
+fn Ruler.spans(self, entry: Entry) -> List<Span> {
+  proved require has_stops(entry, self)
+  claim never_overlap(result, @gap)
+  claim every span in result { is_in_place(span, entry, self) }
+  claim hold_entry(result, entry, position(entry, entry.pieces.size, 0))
+
   var spans = List<Span>()
   for index, piece in entry.pieces {
+    invariant never_overlap(spans, @gap)
+    invariant every span in spans { is_in_place(span, entry, self) }
+    invariant hold_entry(spans, entry, position(entry, index, 0))
+
     if piece.is_empty() { continue }
     stop = @choose_stop(entry, index, spans.last())
-    for row in @choose_rows(entry, index, stop) {
+    rows = @choose_rows(entry, index, stop)
+    for at, row in rows {
+      invariant never_overlap(spans, @gap)
+      invariant every span in spans { is_in_place(span, entry, self) }
+      invariant hold_entry(
+        spans,
+        entry,
+        position(entry, index, if at == 0 { 0 } else { rows[at - 1].to }),
+      )
+
       Row { from, to, x, width, fit } = row
       line = @line_for(row, spans.last())
       spans.push(Span { line, x, width, piece: index, from, to, stop, fit })
     }
   }
 
-  leaders = @leaders(spans, entry.indent)
-  Layout { spans, leaders }
+  spans
 }
 
 // A piece's first row shares the line before it if it's clear of what's there.

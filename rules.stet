@@ -70,3 +70,65 @@ spec fn hold_words(rows: [Row], count: Int) -> Bool {
     and rows[rows.size - 1].to == count
     and every i in 1..rows.size { rows[i].from == rows[i - 1].to }
 }
+
+spec fn row_of(span: Span) -> Row {
+  Row { from: span.from, to: span.to, x: span.x, width: span.width, fit: span.fit }
+}
+
+// Every span is on a later line than each one before it, or at least `gap` to its right.
+spec fn never_overlap(spans: [Span], gap: Int) -> Bool {
+  every j in 0..spans.size {
+    every i in 0..j {
+      spans[i].line < spans[j].line
+        or (spans[i].line == spans[j].line and spans[i].x + spans[i].width + gap <= spans[j].x)
+    }
+  }
+}
+
+// A word's position in the whole entry, counting from 0.
+spec fn position(entry: Entry, piece: Int, word: Int) -> Int {
+  if not (0 <= piece <= entry.pieces.size) { return -1 }
+  entry.pieces[..piece].sum(earlier => earlier.words.size) + word
+}
+
+// The spans hold the first `count` words of an entry, each once and in order.
+spec fn hold_entry(spans: [Span], entry: Entry, count: Int) -> Bool {
+  if spans.size == 0 { return count == 0 }
+  last = spans[spans.size - 1]
+  position(entry, spans[0].piece, spans[0].from) == 0
+    and position(entry, last.piece, last.to) == count
+    and every i in 1..spans.size {
+      position(entry, spans[i].piece, spans[i].from)
+        == position(entry, spans[i - 1].piece, spans[i - 1].to)
+    }
+}
+
+spec fn is_text_stop(stop: Stop, ruler: Ruler) -> Bool {
+  stop.at < ruler.width - ruler.number_zone and stop.align is not :decimal
+}
+
+// A piece is at its own stop, unless it has gone from one text stop to a later one.
+spec fn may_use(stop: Stop, piece: Int, entry: Entry, ruler: Ruler) -> Bool {
+  if piece == 0 {
+    return stop.at == entry.indent and stop.align is :left and not stop.has_leader
+  }
+
+  if not (0 < piece <= ruler.stops.size) { return false }
+  own = ruler.stops[piece - 1]
+  stop == own
+    or (is_text_stop(own, ruler) and is_text_stop(stop, ruler) and ruler.stops[piece..].has(stop))
+}
+
+spec fn is_in_place(span: Span, entry: Entry, ruler: Ruler) -> Bool {
+  span.piece < entry.pieces.size
+    and may_use(span.stop, span.piece, entry, ruler)
+    and is_sound(row_of(span), entry.pieces[span.piece], span.stop, ruler)
+}
+
+spec fn has_words(entry: Entry, piece: Int) -> Bool {
+  0 <= piece < entry.pieces.size and entry.pieces[piece].words.size > 0
+}
+
+spec fn has_stops(entry: Entry, ruler: Ruler) -> Bool {
+  every index, piece in entry.pieces { piece.words.size == 0 or index <= ruler.stops.size }
+}
