@@ -51,6 +51,15 @@ pub fn Ruler.set(self, entry: Entry) -> Layout fails NoStop {
     hold_entry(result.spans, entry, position(entry, entry.pieces.size, 0))
   }
 
+  claim if succeeds {
+    every dots in result.leaders {
+      is_on_grid(dots, @grid) and keeps_clear(dots, result.spans, self)
+    }
+  }
+
+  claim never panics
+  claim terminates
+
   for index, piece in entry.pieces {
     if index > @stops.size and not piece.is_empty() { fail NoStop { piece: index } }
   }
@@ -62,35 +71,35 @@ pub fn Ruler.set(self, entry: Entry) -> Layout fails NoStop {
 
 fn Ruler.spans(self, entry: Entry) -> List<Span> {
   proved require has_stops(entry, self)
-  claim never_overlap(result, @gap)
-  claim every span in result { is_in_place(span, entry, self) }
-  claim hold_entry(result, entry, position(entry, entry.pieces.size, 0))
+  claim is_set_up_to(position(entry, entry.pieces.size, 0), result, entry, self)
 
   var spans = List<Span>()
   for index, piece in entry.pieces {
-    invariant never_overlap(spans, @gap)
-    invariant every span in spans { is_in_place(span, entry, self) }
-    invariant hold_entry(spans, entry, position(entry, index, 0))
+    invariant is_set_up_to(position(entry, index, 0), spans, entry, self)
 
     if piece.is_empty() { continue }
     stop = @choose_stop(entry, index, spans.last())
+    spec var done = 0
     rows = @choose_rows(entry, index, stop)
     for at, row in rows {
-      invariant never_overlap(spans, @gap)
-      invariant every span in spans { is_in_place(span, entry, self) }
-      invariant hold_entry(
-        spans,
-        entry,
-        position(entry, index, if at == 0 { 0 } else { rows[at - 1].to }),
-      )
+      invariant done == if at == 0 { 0 } else { rows[at - 1].to }
+      invariant is_set_up_to(position(entry, index, done), spans, entry, self)
 
       Row { from, to, x, width, fit } = row
       line = @line_for(row, spans.last())
       spans.push(Span { line, x, width, piece: index, from, to, stop, fit })
+      spec done = to
     }
   }
 
   spans
+}
+
+// The rules hold for an entry's first `count` words. The bound on lines keeps them in range.
+spec fn is_set_up_to(count: Int, spans: [Span], entry: Entry, ruler: Ruler) -> Bool {
+  never_overlap(spans, ruler.gap)
+    and hold_entry(spans, entry, count)
+    and every index, span in spans { span.line <= index and is_in_place(span, entry, ruler) }
 }
 
 // A piece's first row shares the line before it if it's clear of what's there.

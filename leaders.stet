@@ -11,8 +11,13 @@ pub data Dots { line: Size, x: Length, count: Int, pitch: Length }
 
 // Returns the runs that lead up to these spans.
 fn Ruler.leaders(self, spans: [Span], indent: Length) -> List<Dots> {
+  proved require never_overlap(spans, @gap) and every span in spans { span.x <= @width }
+  claim every dots in result { is_on_grid(dots, @grid) and keeps_clear(dots, spans, self) }
+
   var leaders = List<Dots>()
   for index, span in spans {
+    invariant every dots in leaders { is_on_grid(dots, @grid) and keeps_clear(dots, spans, self) }
+
     if span.from > 0 or not span.stop.has_leader { continue }
     start = if index == 0 { Int(indent) } else { @leader_start(spans[index - 1], span.line) }
     if @grid.dots(span.line, start, span.x - @gap) is some(dots) { leaders.push(dots) }
@@ -30,6 +35,9 @@ fn Ruler.leader_start(self, previous: Span, line: Size) -> Int {
 // Returns all of the grid's dots that lie wholly in `start..end`, if there are enough of them.
 fn Grid.dots(self, line: Size, start: Int, end: Int) -> Dots? {
   require @pitch > 0, start >= 0, -(1 << 60) <= end <= 1 << 60
+  claim if result is some(dots) {
+    dots.line == line and is_on_grid(dots, self) and start <= dots.x and end_of(dots, self) <= end
+  }
 
   if start > end - @dot_width { return none }
   first = start.ceil_div(@pitch)

@@ -132,3 +132,23 @@ spec fn has_words(entry: Entry, piece: Int) -> Bool {
 spec fn has_stops(entry: Entry, ruler: Ruler) -> Bool {
   every index, piece in entry.pieces { piece.words.size == 0 or index <= ruler.stops.size }
 }
+
+// The right edge of a run's last dot.
+spec fn end_of(dots: Dots, grid: Grid) -> Int {
+  dots.x + (dots.count - 1) * grid.pitch + grid.dot_width
+}
+
+spec fn is_on_grid(dots: Dots, grid: Grid) -> Bool {
+  grid.pitch > 0
+    and dots.pitch == grid.pitch
+    and dots.x % grid.pitch == 0
+    and dots.count >= max(grid.min_dots, 1)
+}
+
+// A run is inside the margin, and at least the ruler's gap from each span on its line.
+spec fn keeps_clear(dots: Dots, spans: [Span], ruler: Ruler) -> Bool {
+  end = end_of(dots, ruler.grid)
+  end <= ruler.width and every span in spans {
+    span.line != dots.line or span.x + span.width + ruler.gap <= dots.x or end + ruler.gap <= span.x
+  }
+}
