@@ -60,3 +60,13 @@ test "a piece that has no stop is refused" {
   expect contents().set(monospace.entry("1\tTitle\t9\t\t")).spans.size == 3
   expect "{NoStop { piece: 4 }}" == "the ruler has no stop for tab 4"
 }
+
+test "the largest lengths don't overflow" {
+  most = 1 << 60
+  stops = [Stop { at: most, align: :right, has_leader: true }]
+  ruler = Ruler.new(most, stops, number_zone: 0, gap: 0, grid: Grid { pitch: 1, dot_width: 1 })
+  title = Piece { words: List.filled(9, Word { width: most, space_before: most }) }
+  layout = ruler.set(Entry { pieces: [title, Piece { words: [Word { width: 1 }] }] })
+  expect layout.line_count() == 10
+  expect layout.leaders == [Dots { line: 9, x: 0, count: most - 1, pitch: 1 }]
+}

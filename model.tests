@@ -1,0 +1,187 @@
+// A slow, plain version of README.md's rules, which tries every position and every length of line.
+// The proofs say that a layout is safe, and this says that it's the one that was promised.
+
+import random
+import ./tabstops { Align, Dots, Entry, Fit, Grid, Layout, Piece, Ruler, Span, Stop, Word }
+
+data Line { from: Size, to: Size, x: Int, width: Int, fit: Fit }
+
+fn width_of(piece: Piece, from: Size, to: Size) -> Int {
+  piece.words[from..to].sum(word => word.space_before + word.width) - piece.words[from].space_before
+}
+
+fn line_within(limit: Int, from: Size, to: Size, width: Int, wanted: Int) -> Line {
+  if width > limit { return Line { from, to, x: 0, width, fit: :too_wide } }
+  var x = 0
+  for other in 0..=limit - width {
+    if (other - wanted).abs() < (x - wanted).abs() { x = other }
+  }
+
+  Line { from, to, x, width, fit: if x == wanted { :aligned } else { :shifted } }
+}
+
+fn whole_line(ruler: Ruler, piece: Piece, stop: Stop) -> Line {
+  width = width_of(piece, 0, piece.words.size)
+  before_stop = match stop.align {
+    :left => 0
+    :right => width
+    :center => width / 2
+    :decimal => piece.point else width
+  }
+
+  line_within(ruler.width, 0, piece.words.size, width, stop.at - before_stop)
+}
+
+fn wrap(ruler: Ruler, piece: Piece, stop: Stop, limit: Int) -> List<Line> {
+  var lines = List<Line>(), from: Size = 0
+  while from < piece.words.size {
+    hang = if stop.align is :left and from > 0 { ruler.hang } else { 0 }
+    var best: Line? = none
+    for to in from + 1..=piece.words.size {
+      width = width_of(piece, from, to)
+      wanted = match stop.align {
+        :left => stop.at + hang
+        :center => stop.at - width / 2
+        :right | :decimal => stop.at - width
+      }
+
+      line = line_within(limit, from, to, width, wanted)
+      fits = if stop.at >= limit { hang + width <= limit } else { line.fit is :aligned }
+      if fits or best is none { best = line }
+    }
+
+    var line = best else panic("a line has at least one word")
+    if stop.align is :decimal and line.fit is :aligned { line.fit = :shifted }
+    from = line.to
+    lines.push(line)
+  }
+
+  lines
+}
+
+fn text_end(ruler: Ruler) -> Int { ruler.width - ruler.number_zone }
+
+fn alone(ruler: Ruler, piece: Piece, stop: Stop) -> List<Line> {
+  lines = wrap(ruler, piece, stop, text_end(ruler))
+  whole = whole_line(ruler, piece, stop)
+  wraps_badly = lines[0].fit != :aligned or lines.any(line => line.fit == :too_wide)
+  if wraps_badly and whole.fit != :too_wide { [whole] } else { lines }
+}
+
+// stops[n] is piece n's own stop.
+fn landing(ruler: Ruler, stops: [Stop], pieces: [Piece], n: Size, free: Int) -> Stop? {
+  if alone(ruler, pieces[n], stops[n])[0].x >= free { return stops[n] }
+
+  var end = n, later_pieces = 0
+  while end < stops.size and stops[end].at < text_end(ruler) and stops[end].align != :decimal {
+    if n < end < pieces.size and pieces[end].words.size > 0 { later_pieces += 1 }
+    end += 1
+  }
+
+  for other in n + 1..end - later_pieces {
+    line = whole_line(ruler, pieces[n], stops[other])
+    if line.fit == :aligned and line.x >= free and line.x + line.width <= text_end(ruler) {
+      return stops[other]
+    }
+  }
+
+  none
+}
+
+fn model_spans(ruler: Ruler, entry: Entry) -> List<Span> {
+  stops = [Stop { at: entry.indent }] + ruler.stops
+  pieces = entry.pieces
+  used = List.filled_by(pieces.size, n => n).filter(n => pieces[n].words.size > 0)
+  var spans = List<Span>(), line = 0, free = 0
+  for order, n in used {
+    stop = if order == 0 { stops[n] } else { landing(ruler, stops, pieces, n, free) else stops[n] }
+    var lines = alone(ruler, pieces[n], stop)
+    if used.get(order + 1) is some(next) {
+      last = lines[lines.size - 1]
+      is_pushed = landing(ruler, stops, pieces, next, last.x + last.width + ruler.gap) is none
+      column_end = alone(ruler, pieces[next], stops[next])[0].x - ruler.gap
+      narrow = wrap(ruler, pieces[n], stop, column_end)
+      is_possible = column_end < text_end(ruler) and narrow.all(part => part.fit == :aligned)
+      if is_possible and narrow.size <= lines.size + if is_pushed { 1 } else { 0 } {
+        lines = narrow
+      }
+    }
+
+    for Line { from, to, x, width, fit } in lines {
+      if from > 0 or x < free { line += 1 }
+      spans.push(Span { line, x, width, piece: n, from, to, stop, fit })
+      free = x + width + ruler.gap
+    }
+  }
+
+  spans
+}
+
+fn model_leaders(ruler: Ruler, entry: Entry, spans: [Span]) -> List<Dots> {
+  Grid { pitch, dot_width, min_dots } = ruler.grid
+  var leaders = List<Dots>()
+  for n, span in spans {
+    start = match spans[..n].last() {
+      none => entry.indent
+      some(last) if last.line == span.line => last.x + last.width + ruler.gap
+      some(last) if last.from == 0 and last.stop.align == :left => last.x + ruler.hang
+      some(last) => last.x
+    }
+
+    places = List
+      .filled_by(ruler.width, x => x)
+      .filter(x => x % pitch == 0 and x >= start and x + dot_width + ruler.gap <= span.x)
+    if span.stop.has_leader and span.from == 0 and places.size >= max(min_dots, 1) {
+      leaders.push(Dots { line: span.line, x: places[0], count: places.size, pitch })
+    }
+  }
+
+  leaders
+}
+
+fn random_ruler(edit rng: random.Rng) -> Ruler {
+  width = rng.below(50)
+  var stops = List<Stop>()
+  for at in 0..=width {
+    if rng.below(if at == width { 2 } else { 9 }) > 0 { continue }
+    align: Align = if rng.below(3) == 0 { :left } else { Align.all[rng.below(4)] }
+    stops.push(Stop { at, align, has_leader: rng.below(2) == 0 })
+  }
+
+  dot_width = 1 + rng.below(2)
+  grid = Grid { pitch: dot_width + rng.below(3), dot_width, min_dots: rng.below(4) }
+  Ruler.new(width, stops, min(rng.below(10), width), rng.below(3), grid, hang: rng.below(4))
+}
+
+fn random_piece(edit rng: random.Rng) -> Piece {
+  var words = List<Word>()
+  for _ in 0..rng.below(if rng.below(3) == 0 { 9 } else { 3 }) {
+    width = rng.below(if rng.below(12) == 0 { 55 } else { 7 })
+    words.push(Word { width, space_before: rng.below(3) })
+  }
+
+  Piece { words, point: if rng.below(2) == 0 { none } else { rng.below(6) } }
+}
+
+test "layouts match the plain version" {
+  var rng = random.new(1), seen = Set<Text>()
+  for _ in 0..5000 {
+    ruler = random_ruler(edit rng)
+    var entry = Entry { pieces: [], indent: rng.below(5) }
+    for _ in 0..rng.below(ruler.stops.size + 2) { entry.pieces.push(random_piece(edit rng)) }
+
+    spans = model_spans(ruler, entry)
+    leaders = model_leaders(ruler, entry, spans)
+    expect ruler.set(entry) == Layout { spans, leaders }
+
+    if not leaders.is_empty() { seen.add("dots") }
+    for span in spans {
+      seen.add(span.fit.name)
+      if span.from > 0 { seen.add("wrapped") }
+      if span.piece > 0 and span.stop != ruler.stops[span.piece - 1] { seen.add("next stop") }
+    }
+  }
+
+  // Otherwise the inputs are too tame to show much.
+  expect seen == Set.of(["aligned", "shifted", "too_wide", "wrapped", "next stop", "dots"])
+}
