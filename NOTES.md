@@ -20,3 +20,18 @@
 5. No word is lost, repeated or put out of order.
 6. A piece is aligned at its stop, or else the layout says that it isn't.
 7. A number never moves to another column.
+
+## Other rules
+- `Ruler.new` refuses stops that are out of order, at the same place or past the margin, a zone
+  that's wider than the page, and a dot that has no width or is wider than the pitch.
+- An empty entry takes one line. Empty pieces past the last stop are ignored.
+- No dots lead to an empty piece. To get a blank to fill in, give the piece a word of no width.
+- A leader starts at the last piece that has words, so it runs through skipped stops. Before a piece
+  that was pushed to a new line, it starts where the previous piece would have wrapped to.
+- Dots may enter the number zone. A gap with room for fewer than `min_dots` (2 by default) has none.
+- Only left-aligned pieces have a hanging indent. Centering gives an odd unit to the right side.
+- A decimal piece with no point ends at its stop. In text, the point is the first number's decimal
+  mark, or comes after its last digit, so "12*" lines up with "12.50".
+- A number that's wider than the page wraps like text, outside the zone, and is reported as shifted.
+- In text, a run of ASCII whitespace is one space, and a line break doesn't force a new line.
+- Text runs from left to right, and words are never hyphenated.
