@@ -48,6 +48,7 @@ fn Ruler.wrapped(self, piece: Piece, stop: Stop, limit: Length) -> List<Row> {
 
   var rows = List<Row>(), from: Size = 0
   while from < piece.words.size {
+    decreases piece.words.size - from
     invariant from <= piece.words.size and hold_words(rows, from)
     invariant every row in rows { is_wrapped(row, piece, stop, self, limit) }
 

@@ -3,6 +3,8 @@
 
 pub module
 
+must only panic explicitly
+
 import unicode
 
 part ruler, entry, rows, choices, layout, leaders, rules
