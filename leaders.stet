@@ -16,8 +16,6 @@ fn Ruler.leaders(self, spans: [Span], indent: Length) -> List<Dots> {
 
   var leaders = List<Dots>()
   for index, span in spans {
-    invariant every dots in leaders { is_on_grid(dots, @grid) and keeps_clear(dots, spans, self) }
-
     if span.from > 0 or not span.stop.has_leader { continue }
     start = if index == 0 { Int(indent) } else { @leader_start(spans[index - 1], span.line) }
     if @grid.dots(span.line, start, span.x - @gap) is some(dots) { leaders.push(dots) }

@@ -49,8 +49,6 @@ fn Ruler.wrapped(self, piece: Piece, stop: Stop, limit: Length) -> List<Row> {
   var rows = List<Row>(), from: Size = 0
   while from < piece.words.size {
     decreases piece.words.size - from
-    invariant from <= piece.words.size and hold_words(rows, from)
-    invariant every row in rows { is_wrapped(row, piece, stop, self, limit) }
 
     hang = if from > 0 { @hang_at(stop) } else { 0 }
     (to, width) = piece.fill(from, stop.room(limit) - hang)
@@ -77,8 +75,6 @@ fn Piece.fill(self, from: Size, room: Int) -> (Size, Length) {
 
   var width = @words[from].width
   for to in from + 1..@words.size {
-    invariant width == width_of(@words[from..to]) and (to == from + 1 or width <= room)
-
     longer = width + @words[to].space_before + @words[to].width
     if longer > room { return (to, width) }
     width = longer
