@@ -86,9 +86,10 @@ chosen, piece by piece, and a tie goes to the first:
 A stop is for numbers if it's a decimal stop, or is in the zone or on its edge. No piece moves to or
 from such a stop, so make the zone cover all of your columns of numbers.
 
-A piece stays whole, and may enter the zone, if the page can hold it and wrapping won't do: its stop
-is a decimal one or is inside the zone, its first word doesn't fit at its stop, or a word is wider
-than the room left of the zone.
+A piece stays whole, and may enter the zone, if the page can hold it and wrapping won't do:
+- Its stop is for numbers, and isn't a right stop on the zone's edge.
+- Or its first word doesn't fit at its stop, between the left margin and the zone.
+- Or one of its words is wider than all the room left of the zone.
 
 | A span's `fit` | What it means |
 |-|-|

@@ -64,7 +64,9 @@ fn text_end(ruler: Ruler) -> Int { ruler.width - ruler.number_zone }
 fn alone(ruler: Ruler, piece: Piece, stop: Stop) -> List<Line> {
   lines = wrap(ruler, piece, stop, text_end(ruler))
   whole = whole_line(ruler, piece, stop)
-  wraps_badly = lines[0].fit != :aligned or lines.any(line => line.fit == :too_wide)
+  opens_into_zone = stop.at == text_end(ruler) and stop.align != :right
+  wraps_badly =
+    opens_into_zone or lines[0].fit != :aligned or lines.any(line => line.fit == :too_wide)
   if wraps_badly and whole.fit != :too_wide { [whole] } else { lines }
 }
 

@@ -20,8 +20,11 @@ fn Ruler.rows(self, piece: Piece, stop: Stop) -> List<Row> {
   claim hold_words(result, piece.words.size)
   claim every row in result { is_sound(row, piece, stop, self) }
 
+  // On the zone's edge only a right stop has room, though a word of no width would fit at any.
+  has_room = stop.at < @zone_start() or stop.align is :right
   wrapped = @wrapped(piece, stop, @zone_start())
-  wraps_well = wrapped[0].fit is :aligned and wrapped.all(row => row.fit is not :too_wide)
+  wraps_well =
+    has_room and wrapped[0].fit is :aligned and wrapped.all(row => row.fit is not :too_wide)
   if not wraps_well and @whole(piece, stop) is some(row) { [row] } else { wrapped }
 }
 

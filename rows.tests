@@ -32,6 +32,21 @@ test "a number stays whole" {
   expect rows_at(12, :decimal, "1.50 a kilo") == [(9, "1.50 a kilo", :shifted)]
 }
 
+test "a number on the zone's edge stays whole, even if its first word has no width" {
+  grid = Grid { pitch: 2, dot_width: 1 }
+  ruler = Ruler.new(width: 20, stops: [], number_zone: 14, gap: 1, grid)
+  number = Piece { words: [Word { width: 0 }, Word { width: 6, space_before: 1 }] }
+  expect ruler.rows(number, Stop { at: 6 })
+    == [Row { from: 0, to: 2, x: 6, width: 7, fit: :aligned }]
+  expect ruler.rows(number, Stop { at: 6, align: :center })
+    == [Row { from: 0, to: 2, x: 3, width: 7, fit: :aligned }]
+}
+
+test "a right stop on the zone's edge has room to wrap" {
+  expect rows_at(16, :right, "aaaaaaaa bbbbbbbb")
+    == [(8, "aaaaaaaa", :aligned), (8, "bbbbbbbb", :aligned)]
+}
+
 test "a piece is shifted to stay inside the margins" {
   expect rows_at(18, :left, "1234") == [(16, "1234", :shifted)]
   expect rows_at(2, :right, "1234") == [(0, "1234", :shifted)]
