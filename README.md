@@ -100,8 +100,10 @@ A piece stays whole, and may enter the zone, if the page can hold it and wrappin
 ## What's proved
 These hold for `Ruler.set`, with every ruler and entry. rules.stet has their exact terms.
 - Pieces never overlap, and those on one line are at least `gap` apart.
-- No piece crosses a margin, and no line of a wrapped piece enters the number zone, except a word
-  that's reported as too wide. A word is only reported in the case that the table gives.
+- No piece crosses a margin, except a word that's reported as too wide. A word is only reported in
+  the case that the table gives.
+- A piece stays whole in the three cases above. Nothing else enters the number zone, except such a
+  word.
 - Every dot is on the grid, inside the margins, and at least `gap` from each piece on its line.
 - Every word is placed once, in order, and each span is as wide as its words and their spaces.
 - A span that says it's aligned is. One is only shifted if it can't be aligned between the left

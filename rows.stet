@@ -33,7 +33,11 @@ fn Ruler.whole(self, piece: Piece, stop: Stop) -> Row? {
   require not piece.is_empty()
   claim (result is none) == (width_of(piece.words) > @width)
   claim if result is some(row) {
-    is_whole(row, piece) and row.fit is not :too_wide and is_sound(row, piece, stop, self)
+    is_whole(row, piece)
+      and is_measured(row, piece)
+      and row.fit is not :too_wide
+      and keeps_margin(row, piece, self)
+      and has_true_fit(row, piece, stop, self)
   }
 
   (to, width) = piece.fill(0, @width)
@@ -48,10 +52,16 @@ fn Ruler.whole(self, piece: Piece, stop: Stop) -> Row? {
 fn Ruler.wrapped(self, piece: Piece, stop: Stop, limit: Length) -> List<Row> {
   claim hold_words(result, piece.words.size)
   claim every row in result { is_wrapped(row, piece, stop, self, limit) }
+  claim are_within(piece.words, limit) == every row in result { row.fit is not :too_wide }
+  claim if result.size > 0 and (stop.at < limit or stop.align is :right) {
+    (result[0].fit is :aligned) == fits_at(stop, piece.words[0].width, limit)
+  }
 
   var rows = List<Row>(), from: Size = 0
   while from < piece.words.size {
     decreases piece.words.size - from
+    invariant are_within(piece.words[..from], limit)
+      == every row in rows { row.fit is not :too_wide }
 
     hang = if from > 0 { @hang_at(stop) } else { 0 }
     (to, width) = piece.fill(from, stop.room(limit) - hang)
@@ -74,6 +84,7 @@ fn Piece.fill(self, from: Size, room: Int) -> (Size, Length) {
   require from < @words.size, room <= 1 << 60
   claim from < result.0 <= @words.size and result.1 == width_of(@words[from..result.0])
   claim result.0 == from + 1 or result.1 <= room
+  claim every at in from..result.0 { @words[at].width <= result.1 }
   claim result.0 == @words.size or width_of(@words[from..result.0 + 1]) > room
 
   var width = @words[from].width

@@ -28,10 +28,33 @@ spec fn keeps_margin(row: Row, piece: Piece, ruler: Ruler) -> Bool {
   }
 }
 
-spec fn keeps_zone(row: Row, piece: Piece, ruler: Ruler) -> Bool {
-  is_whole(row, piece)
-    or row.fit is :too_wide
-    or row.x + row.width <= ruler.width - ruler.number_zone
+// Whether a line of this width, aligned at a stop for text, lies between the left margin and
+// `limit`.
+spec fn fits_at(stop: Stop, width: Int, limit: Int) -> Bool {
+  match stop.align {
+    :left => stop.at < limit and stop.at + width <= limit
+    :right => width <= stop.at <= limit
+    :center => stop.at < limit and width / 2 <= stop.at and stop.at + (width + 1) / 2 <= limit
+    :decimal => false
+  }
+}
+
+// These are README.md's cases in which the page can hold a piece, and wrapping won't do.
+spec fn stays_whole(piece: Piece, stop: Stop, ruler: Ruler) -> Bool {
+  zone = ruler.width - ruler.number_zone
+  piece.words.size > 0
+    and width_of(piece.words) <= ruler.width
+    and not (fits_at(stop, piece.words[0].width, zone) and are_within(piece.words, zone))
+}
+
+spec fn are_within(words: [Word], limit: Int) -> Bool {
+  every word in words { word.width <= limit }
+}
+
+// Only such a piece enters the zone, apart from a word that's reported.
+spec fn keeps_zone(row: Row, piece: Piece, stop: Stop, ruler: Ruler) -> Bool {
+  if stays_whole(piece, stop, ruler) { return is_whole(row, piece) }
+  row.fit is :too_wide or row.x + row.width <= ruler.width - ruler.number_zone
 }
 
 // Whether a row would be aligned if it started at x.
@@ -59,7 +82,7 @@ spec fn has_true_fit(row: Row, piece: Piece, stop: Stop, ruler: Ruler) -> Bool {
 spec fn is_sound(row: Row, piece: Piece, stop: Stop, ruler: Ruler) -> Bool {
   is_measured(row, piece)
     and keeps_margin(row, piece, ruler)
-    and keeps_zone(row, piece, ruler)
+    and keeps_zone(row, piece, stop, ruler)
     and has_true_fit(row, piece, stop, ruler)
 }
 
