@@ -106,8 +106,8 @@ These hold for `Ruler.set`, with every ruler and entry. rules.stet has their exa
   word.
 - Every dot is on the grid, inside the margins, and at least `gap` from each piece on its line.
 - Every word is placed once, in order, and each span is as wide as its words and their spaces.
-- A span that says it's aligned is. One is only shifted if it can't be aligned between the left
-  margin and the zone.
+- A span that says it's aligned is. A shifted one has moved no further than it must: a whole piece
+  to stay inside the margins, and a wrapped line to stay out of the zone too.
 - A piece whose stop is for numbers keeps that stop, and no other piece takes it.
 - It fails exactly when a piece has no stop. It never panics, and it always ends.
 

@@ -123,9 +123,13 @@ fn Stop.room(self, limit: Length) -> Int {
 spec fn is_wrapped(row: Row, piece: Piece, stop: Stop, ruler: Ruler, limit: Int) -> Bool {
   is_measured(row, piece) and match row.fit {
     :aligned => row.x + row.width <= limit and would_align(row.x, row, piece, stop, ruler)
-    :shifted => row.x + row.width <= limit
-      and (stop.align is :decimal
-        or every x in 0..=limit - row.width { not would_align(x, row, piece, stop, ruler) })
+    :shifted => {
+      hang = if stop.align is :left and row.from > 0 { ruler.hang } else { 0 }
+      wanted = start_at(stop, row.width, point: row.width) + hang
+      row.width <= limit
+        and row.x == max(0, min(wanted, limit - row.width))
+        and (row.x != wanted or stop.align is :decimal)
+    }
     :too_wide => row.to == row.from + 1 and row.x == 0 and row.width > limit
   }
 }

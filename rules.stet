@@ -67,14 +67,34 @@ spec fn would_align(x: Int, row: Row, piece: Piece, stop: Stop, ruler: Ruler) ->
   }
 }
 
-// A row is aligned if it says so. It's only shifted if aligning it would take it past the left
-// margin or into the zone.
+// Where a line would start if there were no margins and no zone, and it had no hanging indent.
+spec fn start_at(stop: Stop, width: Int, point: Int) -> Int {
+  stop.at - match stop.align {
+    :left => 0
+    :right => width
+    :center => width / 2
+    :decimal => point
+  }
+}
+
+// A shifted row has moved no further than it must. A whole piece only gives way to the margins, and
+// a wrapped line to the zone too. At a decimal stop, a wrapped line has no point to align, so it
+// counts as shifted even if it ends there.
+spec fn is_least_shift(row: Row, piece: Piece, stop: Stop, ruler: Ruler) -> Bool {
+  is_line = not is_whole(row, piece)
+  limit = ruler.width - if is_line { ruler.number_zone } else { 0 }
+  hang = if stop.align is :left and row.from > 0 { ruler.hang } else { 0 }
+  point = if is_line { row.width } else { piece.point else row.width }
+  wanted = start_at(stop, row.width, point) + hang
+  if wanted < 0 { return row.x == 0 }
+  if wanted + row.width > limit { return row.x + row.width == limit }
+  row.x == wanted and is_line and stop.align is :decimal
+}
+
 spec fn has_true_fit(row: Row, piece: Piece, stop: Stop, ruler: Ruler) -> Bool {
   match row.fit {
     :aligned => would_align(row.x, row, piece, stop, ruler)
-    :shifted => every x in 0..=ruler.width - ruler.number_zone - row.width {
-      not would_align(x, row, piece, stop, ruler)
-    }
+    :shifted => is_least_shift(row, piece, stop, ruler)
     :too_wide => true
   }
 }
