@@ -108,7 +108,8 @@ These hold for `Ruler.set`, with every ruler and entry. rules.stet has their exa
 - Every word is placed once, in order, and each span is as wide as its words and their spaces.
 - A span that says it's aligned is. A shifted one has moved no further than it must: a whole piece
   to stay inside the margins, and a wrapped line to stay out of the zone too.
-- A piece whose stop is for numbers keeps that stop, and no other piece takes it.
+- A piece whose stop is for numbers keeps that stop, and no other piece takes it. If it fits there
+  between the margins, it's whole and exactly aligned, whatever else is in the entry.
 - It fails exactly when a piece has no stop. It never panics, and it always ends.
 
 ## What's only tested

@@ -8,6 +8,9 @@ fn Ruler.choose_rows(self, entry: Entry, index: Size, stop: Stop) -> List<Row> {
   proved require has_stops(entry, self) and has_words(entry, index)
   claim hold_words(result, entry.pieces[index].words.size)
   claim every row in result { is_sound(row, entry.pieces[index], stop, self) }
+  claim if not is_text_stop(stop, self) and is_inside(entry.pieces[index], stop, @width) {
+    result.size == 1 and is_whole_at(result[0], entry.pieces[index], stop)
+  }
 
   piece = entry.pieces[index]
   run_on = @rows(piece, stop)

@@ -48,6 +48,10 @@ pub fn Ruler.set(self, entry: Entry) -> Layout fails NoStop {
   }
 
   claim if succeeds {
+    every span in result.spans { keeps_column(span, entry, self) }
+  }
+
+  claim if succeeds {
     hold_entry(result.spans, entry, position(entry, entry.pieces.size, 0))
   }
 
@@ -99,7 +103,9 @@ fn Ruler.spans(self, entry: Entry) -> List<Span> {
 spec fn is_set_up_to(count: Int, spans: [Span], entry: Entry, ruler: Ruler) -> Bool {
   never_overlap(spans, ruler.gap)
     and hold_entry(spans, entry, count)
-    and every index, span in spans { span.line <= index and is_in_place(span, entry, ruler) }
+    and every index, span in spans {
+      span.line <= index and is_in_place(span, entry, ruler) and keeps_column(span, entry, ruler)
+    }
 }
 
 // A piece's first row shares the line before it if it's clear of what's there.

@@ -19,6 +19,9 @@ fn Ruler.rows(self, piece: Piece, stop: Stop) -> List<Row> {
   require not piece.is_empty()
   claim hold_words(result, piece.words.size)
   claim every row in result { is_sound(row, piece, stop, self) }
+  claim if fits_whole(piece, stop, self) {
+    result.size == 1 and is_whole_at(result[0], piece, stop)
+  }
 
   // On the zone's edge only a right stop has room, though a word of no width would fit at any.
   has_room = stop.at < @zone_start() or stop.align is :right
@@ -53,6 +56,7 @@ fn Ruler.wrapped(self, piece: Piece, stop: Stop, limit: Length) -> List<Row> {
   claim hold_words(result, piece.words.size)
   claim every row in result { is_wrapped(row, piece, stop, self, limit) }
   claim are_within(piece.words, limit) == every row in result { row.fit is not :too_wide }
+  claim if piece.words.size > 0 and fits_at(stop, width_of(piece.words), limit) { result.size == 1 }
   claim if result.size > 0 and (stop.at < limit or stop.align is :right) {
     (result[0].fit is :aligned) == fits_at(stop, piece.words[0].width, limit)
   }
@@ -60,6 +64,10 @@ fn Ruler.wrapped(self, piece: Piece, stop: Stop, limit: Length) -> List<Row> {
   var rows = List<Row>(), from: Size = 0
   while from < piece.words.size {
     decreases piece.words.size - from
+    invariant if fits_at(stop, width_of(piece.words), limit) and rows.size > 0 {
+      rows.size == 1 and from == piece.words.size
+    }
+
     invariant are_within(piece.words[..from], limit)
       == every row in rows { row.fit is not :too_wide }
 
@@ -86,6 +94,7 @@ fn Piece.fill(self, from: Size, room: Int) -> (Size, Length) {
   claim result.0 == from + 1 or result.1 <= room
   claim every at in from..result.0 { @words[at].width <= result.1 }
   claim result.0 == @words.size or width_of(@words[from..result.0 + 1]) > room
+  claim if from == 0 and width_of(@words) <= room { result.0 == @words.size }
 
   var width = @words[from].width
   for to in from + 1..@words.size {

@@ -168,6 +168,42 @@ spec fn is_in_place(span: Span, entry: Entry, ruler: Ruler) -> Bool {
     and is_sound(row_of(span), entry.pieces[span.piece], span.stop, ruler)
 }
 
+spec fn own_stop_of(piece: Int, entry: Entry, ruler: Ruler) -> Stop {
+  if 0 < piece <= ruler.stops.size { ruler.stops[piece - 1] } else { Stop { at: entry.indent } }
+}
+
+// Where a piece would start if it were whole and aligned at this stop.
+spec fn place_of(piece: Piece, stop: Stop) -> Int {
+  start_at(stop, width_of(piece.words), piece.point else width_of(piece.words))
+}
+
+spec fn is_inside(piece: Piece, stop: Stop, limit: Int) -> Bool {
+  place_of(piece, stop) >= 0 and place_of(piece, stop) + width_of(piece.words) <= limit
+}
+
+// Text has to end by the zone, and a number by the margin.
+spec fn fits_whole(piece: Piece, stop: Stop, ruler: Ruler) -> Bool {
+  is_inside(
+    piece,
+    stop,
+    ruler.width - if is_text_stop(stop, ruler) { ruler.number_zone } else { 0 },
+  )
+}
+
+spec fn is_whole_at(row: Row, piece: Piece, stop: Stop) -> Bool {
+  is_whole(row, piece) and row.fit is :aligned and row.x == place_of(piece, stop)
+}
+
+// A number that the margins allow at its own stop is drawn whole and exactly there, whatever else
+// is in the entry.
+spec fn keeps_column(span: Span, entry: Entry, ruler: Ruler) -> Bool {
+  piece = entry.pieces.get(span.piece) else return false
+  own = own_stop_of(span.piece, entry, ruler)
+  is_text_stop(own, ruler)
+    or not is_inside(piece, own, ruler.width)
+    or is_whole_at(row_of(span), piece, own)
+}
+
 spec fn has_words(entry: Entry, piece: Int) -> Bool {
   0 <= piece < entry.pieces.size and entry.pieces[piece].words.size > 0
 }
