@@ -110,6 +110,8 @@ These hold for `Ruler.set`, with every ruler and entry. rules.stet has their exa
   to stay inside the margins, and a wrapped line to stay out of the zone too.
 - A piece whose stop is for numbers keeps that stop, and no other piece takes it. If it fits there
   between the margins, it's whole and exactly aligned, whatever else is in the entry.
+- Lines count from 0 to just below `line_count()`, and none is blank unless the entry is empty. A
+  piece only starts a new line if it wouldn't be clear of the one before it.
 - It fails exactly when a piece has no stop. It never panics, and it always ends.
 
 ## What's only tested

@@ -43,6 +43,8 @@ NoStop is Shown {
 pub fn Ruler.set(self, entry: Entry) -> Layout fails NoStop {
   claim fails == not has_stops(entry, self)
   claim if succeeds { never_overlap(result.spans, @gap) }
+  claim if succeeds { waste_no_line(result.spans, @gap) }
+  claim if succeeds { take_lines(result.spans, result.line_count()) }
   claim if succeeds {
     every span in result.spans { is_in_place(span, entry, self) }
   }
@@ -102,6 +104,7 @@ fn Ruler.spans(self, entry: Entry) -> List<Span> {
 // The rules hold for an entry's first `count` words. The bound on lines keeps them in range.
 spec fn is_set_up_to(count: Int, spans: [Span], entry: Entry, ruler: Ruler) -> Bool {
   never_overlap(spans, ruler.gap)
+    and waste_no_line(spans, ruler.gap)
     and hold_entry(spans, entry, count)
     and every index, span in spans {
       span.line <= index and is_in_place(span, entry, ruler) and keeps_column(span, entry, ruler)

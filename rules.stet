@@ -128,6 +128,21 @@ spec fn never_overlap(spans: [Span], gap: Int) -> Bool {
   }
 }
 
+// The first line is 0, and none is skipped. A span starts a new line exactly if it carries on a
+// wrapped piece, or wouldn't be clear of the span before it.
+spec fn waste_no_line(spans: [Span], gap: Int) -> Bool {
+  (spans.size == 0 or spans[0].line == 0) and every i in 1..spans.size {
+    is_clear = spans[i - 1].x + spans[i - 1].width + gap <= spans[i].x
+    spans[i].line == spans[i - 1].line + if spans[i].from == 0 and is_clear { 0 } else { 1 }
+  }
+}
+
+// The count covers every span, and there's no blank line at the end of an entry that has words.
+spec fn take_lines(spans: [Span], count: Int) -> Bool {
+  if spans.size == 0 { return count == 1 }
+  spans[spans.size - 1].line == count - 1 and every span in spans { span.line < count }
+}
+
 // A word's position in the whole entry, counting from 0.
 spec fn position(entry: Entry, piece: Int, word: Int) -> Int {
   if not (0 <= piece <= entry.pieces.size) { return -1 }
