@@ -112,6 +112,8 @@ These hold for `Ruler.set`, with every ruler and entry. rules.stet has their exa
   between the margins, it's whole and exactly aligned, whatever else is in the entry.
 - Lines count from 0 to just below `line_count()`, and none is blank unless the entry is empty. A
   piece only starts a new line if it wouldn't be clear of the one before it.
+- If every piece fits at its own stop, clear of the others and with its text out of the zone, the
+  entry takes one line and every piece is aligned there.
 - It fails exactly when a piece has no stop. It never panics, and it always ends.
 
 ## What's only tested

@@ -12,6 +12,10 @@ fn Ruler.choose_rows(self, entry: Entry, index: Size, stop: Stop) -> List<Row> {
     result.size == 1 and is_whole_at(result[0], entry.pieces[index], stop)
   }
 
+  claim if all_fit(entry, self) and stop == own_stop_of(index, entry, self) {
+    result.size == 1 and is_whole_at(result[0], entry.pieces[index], stop)
+  }
+
   piece = entry.pieces[index]
   run_on = @rows(piece, stop)
   next = entry.piece_after(index) else return run_on
@@ -39,6 +43,10 @@ fn Ruler.choose_stop(self, entry: Entry, index: Size, previous: Span?) -> Stop {
     and index <= @stops.size
     and (index > 0 or previous is none)
   claim may_use(result, index, entry, self)
+  claim if previous is none { result == own_stop_of(index, entry, self) }
+  claim if previous is some(span) and fits_after(span.x + span.width, index, entry, self) {
+    result == own_stop_of(index, entry, self)
+  }
 
   if previous is some(span) and @stop_after(entry, index, span.end()) is some(stop) { return stop }
   @own_stop(entry, index)
@@ -55,6 +63,7 @@ fn Ruler.own_stop(self, entry: Entry, index: Size) -> Stop {
 fn Ruler.stop_after(self, entry: Entry, index: Size, taken: Int) -> Stop? {
   proved require has_words(entry, index) and 0 < index <= @stops.size
   claim if result is some(stop) { may_use(stop, index, entry, self) }
+  claim if fits_after(taken, index, entry, self) { result == @stops[index - 1] }
 
   piece = entry.pieces[index]
   own = @own_stop(entry, index)
@@ -89,4 +98,11 @@ fn Ruler.spare_stops(self, entry: Entry, index: Size) -> List<Stop> {
 // A number's column says what it means, so no piece moves to or from such a stop.
 fn Ruler.is_for_numbers(self, stop: Stop) -> Bool {
   stop.at >= @zone_start() or stop.align is :decimal
+}
+
+// A piece fits whole at its own stop, on a line that's taken up to `taken`.
+spec fn fits_after(taken: Int, index: Int, entry: Entry, ruler: Ruler) -> Bool {
+  piece = entry.pieces.get(index) else return false
+  own = own_stop_of(index, entry, ruler)
+  fits_whole(piece, own, ruler) and taken + ruler.gap <= place_of(piece, own)
 }

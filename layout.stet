@@ -45,6 +45,10 @@ pub fn Ruler.set(self, entry: Entry) -> Layout fails NoStop {
   claim if succeeds { never_overlap(result.spans, @gap) }
   claim if succeeds { waste_no_line(result.spans, @gap) }
   claim if succeeds { take_lines(result.spans, result.line_count()) }
+  claim if succeeds and all_fit(entry, self) {
+    result.line_count() == 1 and every span in result.spans { is_undisturbed(span, entry, self) }
+  }
+
   claim if succeeds {
     every span in result.spans { is_in_place(span, entry, self) }
   }
@@ -78,10 +82,16 @@ pub fn Ruler.set(self, entry: Entry) -> Layout fails NoStop {
 fn Ruler.spans(self, entry: Entry) -> List<Span> {
   proved require has_stops(entry, self)
   claim is_set_up_to(position(entry, entry.pieces.size, 0), result, entry, self)
+  claim if all_fit(entry, self) {
+    every span in result { is_undisturbed(span, entry, self) }
+  }
 
   var spans = List<Span>()
   for index, piece in entry.pieces {
     invariant is_set_up_to(position(entry, index, 0), spans, entry, self)
+    invariant if all_fit(entry, self) {
+      every span in spans { span.piece < index and is_undisturbed(span, entry, self) }
+    }
 
     if piece.is_empty() { continue }
     stop = @choose_stop(entry, index, spans.last())
@@ -90,6 +100,11 @@ fn Ruler.spans(self, entry: Entry) -> List<Span> {
     for at, row in rows {
       invariant done == if at == 0 { 0 } else { rows[at - 1].to }
       invariant is_set_up_to(position(entry, index, done), spans, entry, self)
+      invariant if all_fit(entry, self) {
+        every span in spans {
+          span.piece < index + at and is_undisturbed(span, entry, self)
+        }
+      }
 
       Row { from, to, x, width, fit } = row
       line = @line_for(row, spans.last())

@@ -219,6 +219,27 @@ spec fn keeps_column(span: Span, entry: Entry, ruler: Ruler) -> Bool {
     or is_whole_at(row_of(span), piece, own)
 }
 
+// Every piece fits whole at its own stop, and is clear of each later one at theirs.
+spec fn all_fit(entry: Entry, ruler: Ruler) -> Bool {
+  every j, piece in entry.pieces {
+    stop = own_stop_of(j, entry, ruler)
+    piece.words.size == 0
+      or (fits_whole(piece, stop, ruler) and every i in 0..j {
+        earlier = entry.pieces[i]
+        end = place_of(earlier, own_stop_of(i, entry, ruler)) + width_of(earlier.words)
+        earlier.words.size == 0 or end + ruler.gap <= place_of(piece, stop)
+      })
+  }
+}
+
+// A span is a whole piece, aligned at its own stop on the first line.
+spec fn is_undisturbed(span: Span, entry: Entry, ruler: Ruler) -> Bool {
+  has_words(entry, span.piece)
+    and span.line == 0
+    and span.stop == own_stop_of(span.piece, entry, ruler)
+    and is_whole_at(row_of(span), entry.pieces[span.piece], span.stop)
+}
+
 spec fn has_words(entry: Entry, piece: Int) -> Bool {
   0 <= piece < entry.pieces.size and entry.pieces[piece].words.size > 0
 }
