@@ -27,7 +27,8 @@
 - An empty entry takes one line. Empty pieces past the last stop are ignored.
 - No dots lead to an empty piece. To get a blank to fill in, give the piece a word of no width.
 - A leader starts at the last piece that has words, so it runs through skipped stops. Before a piece
-  that was pushed to a new line, it starts where the previous piece would have wrapped to.
+  that was pushed to a new line, it starts where the previous piece would have wrapped to, or under
+  that piece's last line if it isn't left-aligned.
 - Dots may enter the number zone. A gap with room for fewer than `min_dots` (2 by default) has none.
 - Only left-aligned pieces have a hanging indent. Centering gives an odd unit to the right side.
 - A decimal piece with no point ends at its stop. In text, the point is the first number's decimal

@@ -24,10 +24,11 @@ fn Ruler.leaders(self, spans: [Span], indent: Length) -> List<Dots> {
   leaders
 }
 
-// On a new line, dots start where the previous piece would have carried on if it had wrapped.
+// On a new line, dots start where the previous piece would have carried on if it had wrapped. Only
+// a left stop fixes that place, so for any other they start under the piece's last line.
 fn Ruler.leader_start(self, previous: Span, line: Size) -> Int {
   if previous.line == line { return previous.end() + @gap }
-  previous.x + if previous.from == 0 { @hang_at(previous.stop) } else { 0 }
+  if previous.stop.align is :left { previous.stop.at + @hang } else { previous.x }
 }
 
 // Returns all of the grid's dots that lie wholly in `start..end`, if there are enough of them.

@@ -25,6 +25,31 @@ test "only the line that has the number has dots" {
     """
 }
 
+test "after a shifted word, dots still start where its piece would have wrapped to" {
+  long = "x".repeat(31)
+  entries = ["1\t{long} y\t7", "2\t{long}\t8", "3\ty {long}\t9"]
+  expect picture(dotted_contents(), entries) == """
+    1
+    xxxxxxxxxxxxxxxxxxxxxxxxxxxxxxx
+          y . . . . . . . . . .  7
+    2
+    xxxxxxxxxxxxxxxxxxxxxxxxxxxxxxx
+          . . . . . . . . . . .  8
+    3   y
+    xxxxxxxxxxxxxxxxxxxxxxxxxxxxxxx
+          . . . . . . . . . . .  9
+    """
+}
+
+test "after a centered piece, dots on a new line start under it" {
+  page = Stop { at: 30, align: :right, has_leader: true }
+  expect picture(page_with([Stop { at: 16, align: :center }, page]), ["\tIntermission\t1201-1240"])
+    == """
+                Intermission
+                . . . . .  1201-1240
+      """
+}
+
 test "a leader runs to the first line of a piece that wraps" {
   ruler = page_with([Stop { at: 12, has_leader: true }])
   expect picture(ruler, ["Host\tThe Mayor of Casterbridge"]) == """

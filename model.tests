@@ -126,7 +126,7 @@ fn model_leaders(ruler: Ruler, entry: Entry, spans: [Span]) -> List<Dots> {
     start = match spans[..n].last() {
       none => entry.indent
       some(last) if last.line == span.line => last.x + last.width + ruler.gap
-      some(last) if last.from == 0 and last.stop.align == :left => last.x + ruler.hang
+      some(last) if last.stop.align == :left => last.stop.at + ruler.hang
       some(last) => last.x
     }
 
