@@ -105,6 +105,9 @@ These hold for `Ruler.set`, with every ruler and entry. rules.stet has their exa
 - A piece stays whole in the three cases above. Nothing else enters the number zone, except such a
   word.
 - Every dot is on the grid, inside the margins, and at least `gap` from each piece on its line.
+- There's one run of dots before each piece whose stop has a leader, if the gap has room for
+  `min_dots`. It fills that gap, with no room for another dot at either end. There are no other
+  runs, and no two overlap.
 - Every word is placed once, in order, and each span is as wide as its words and their spaces.
 - A span that says it's aligned is. A shifted one has moved no further than it must: a whole piece
   to stay inside the margins, and a wrapped line to stay out of the zone too.
@@ -117,8 +120,7 @@ These hold for `Ruler.set`, with every ruler and entry. rules.stet has their exa
 - It fails exactly when a piece has no stop. It never panics, and it always ends.
 
 ## What's only tested
-- Where lines break, which way out is chosen, how far a span is shifted, and that each leader fills
-  its gap. These are compared with a slow, plain version on 5,000 random entries.
+- Where lines break, and which way out is chosen. These are compared with a slow, plain version on 5,000 random entries.
 - Which rulers `Ruler.new` refuses, how text is split and measured, and drawing for a terminal.
 
 Three mistakes by a caller are checked at run time, and panic: a length that's out of range, a span

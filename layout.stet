@@ -67,6 +67,16 @@ pub fn Ruler.set(self, entry: Entry) -> Layout fails NoStop {
     }
   }
 
+  claim if succeeds {
+    are_wanted(result.leaders, result.spans.size, result.spans, entry.indent, self)
+      and miss_no_gap(result.leaders, result.spans.size, result.spans, entry.indent, self)
+      and are_apart(result.leaders, @grid)
+  }
+
+  claim if succeeds {
+    every dots in result.leaders { dots.line < result.line_count() }
+  }
+
   claim never panics
   claim terminates
 

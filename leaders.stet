@@ -13,9 +13,16 @@ pub data Dots { line: Size, x: Length, count: Int, pitch: Length }
 fn Ruler.leaders(self, spans: [Span], indent: Length) -> List<Dots> {
   proved require never_overlap(spans, @gap) and every span in spans { span.x <= @width }
   claim every dots in result { is_on_grid(dots, @grid) and keeps_clear(dots, spans, self) }
+  claim are_wanted(result, spans.size, spans, indent, self)
+  claim miss_no_gap(result, spans.size, spans, indent, self)
+  claim are_apart(result, @grid)
 
   var leaders = List<Dots>()
   for index, span in spans {
+    invariant are_wanted(leaders, index, spans, indent, self)
+    invariant miss_no_gap(leaders, index, spans, indent, self)
+    invariant are_apart(leaders, @grid)
+
     if span.from > 0 or not span.stop.has_leader { continue }
     start = if index == 0 { Int(indent) } else { @leader_start(spans[index - 1], span.line) }
     if @grid.dots(span.line, start, span.x - @gap) is some(dots) { leaders.push(dots) }
@@ -34,8 +41,9 @@ fn Ruler.leader_start(self, previous: Span, line: Size) -> Int {
 // Returns all of the grid's dots that lie wholly in `start..end`, if there are enough of them.
 fn Grid.dots(self, line: Size, start: Int, end: Int) -> Dots? {
   require @pitch > 0, start >= 0, -(1 << 60) <= end <= 1 << 60
+  claim (result is not none) == has_room(start, end, self)
   claim if result is some(dots) {
-    dots.line == line and is_on_grid(dots, self) and start <= dots.x and end_of(dots, self) <= end
+    dots.line == line and is_on_grid(dots, self) and fills(dots, start, end, self)
   }
 
   if start > end - @dot_width { return none }
