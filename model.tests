@@ -2,7 +2,8 @@
 // The proofs say that a layout is safe, and this says that it's the one that was promised.
 
 import random
-import ./tabstops { Align, Dots, Entry, Fit, Grid, Layout, Piece, Ruler, Span, Stop, Word }
+import ./samples { random_ruler }
+import ./tabstops { Dots, Entry, Fit, Grid, Layout, Piece, Ruler, Span, Stop, Word }
 
 data Line { from: Size, to: Size, x: Int, width: Int, fit: Fit }
 
@@ -139,20 +140,6 @@ fn model_leaders(ruler: Ruler, entry: Entry, spans: [Span]) -> List<Dots> {
   }
 
   leaders
-}
-
-fn random_ruler(edit rng: random.Rng) -> Ruler {
-  width = rng.below(50)
-  var stops = List<Stop>()
-  for at in 0..=width {
-    if rng.below(if at == width { 2 } else { 9 }) > 0 { continue }
-    align: Align = if rng.below(3) == 0 { :left } else { Align.all[rng.below(4)] }
-    stops.push(Stop { at, align, has_leader: rng.below(2) == 0 })
-  }
-
-  dot_width = 1 + rng.below(2)
-  grid = Grid { pitch: dot_width + rng.below(3), dot_width, min_dots: rng.below(4) }
-  Ruler.new(width, stops, min(rng.below(10), width), rng.below(3), grid, hang: rng.below(4))
 }
 
 fn random_piece(edit rng: random.Rng) -> Piece {

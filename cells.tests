@@ -1,0 +1,122 @@
+// Compares what's drawn for a terminal with the layout, cell by cell.
+
+import random
+import ./monospace
+import ./samples { random_ruler }
+import ./tabstops { Entry, Layout, Piece, Ruler, Word }
+
+// The widths are written out, so that a slip in measuring can't change what's expected too.
+table Glyph      | shown: Str               | cells: Size {
+  letter         | "a"                      | 1
+  digit          | "7"                      | 1
+  period         | "."                      | 1
+  umlaut         | "ü"                      | 1
+  accented       | "e\u{301}"               | 1
+  no_break_space | "\u{a0}"                 | 1
+  invisible      | "\u{200b}"               | 0
+  kanji          | "寿"                     | 2
+  emoji          | "🍵"                     | 2
+  heart          | "❤\u{fe0f}"              | 2
+  family         | "👩\u{200d}👩\u{200d}👧" | 2
+  flag           | "🇯🇵"                     | 2
+}
+
+// One line of a terminal. `starts[x]` is the text that begins in cell x, and `end` is where the
+// last text ends.
+type Cells { starts: Map<Int, Text> = Map(), covered: Set<Int> = Set(), end: Int = 0 }
+
+fn Cells.write(edit self, x: Int, width: Int, text: Str) {
+  for cell in x..x + width {
+    if @covered.has(cell) { panic("cell {cell} is written twice") }
+    @covered.add(cell)
+  }
+
+  @starts.get_or_insert(x, "").add(text)
+  @end = max(@end, x + width)
+}
+
+fn Cells.line(self) -> Text {
+  var line = ""
+  for x in 0..=@end {
+    if @starts.get(x) is some(text) { line.add(text) }
+    if x < @end and not @covered.has(x) { line.add(" ") }
+  }
+
+  line
+}
+
+fn expected_lines(layout: Layout, entry: Entry, dot: Str, dot_width: Int) -> List<Text> {
+  var screen = List.filled(layout.line_count(), Cells {})
+  for span in layout.spans {
+    var x = Int(span.x)
+    for n, word in entry.pieces[span.piece].words[span.from..span.to] {
+      if n > 0 { x += word.space_before }
+      screen[span.line].write(x, word.width, word.text)
+      x += word.width
+    }
+  }
+
+  for dots in layout.leaders {
+    for n in 0..dots.count {
+      screen[dots.line].write(dots.x + n * dots.pitch, dot_width, dot)
+    }
+  }
+
+  screen.map(cells => cells.line())
+}
+
+fn random_word(edit rng: random.Rng, space_before: Size) -> Word {
+  var word = Word { width: 0, space_before }
+  for _ in 0..=rng.below(if rng.below(12) == 0 { 40 } else { 4 }) {
+    glyph = Glyph.all[rng.below(Glyph.all.size)]
+    word.text.add(glyph.shown)
+    word.width += glyph.cells
+  }
+
+  word
+}
+
+// Each space is as wide as one of `spaces`.
+fn random_entry(edit rng: random.Rng, ruler: Ruler, spaces: [Size]) -> Entry {
+  var entry = Entry { pieces: [], indent: rng.below(5) }
+  for _ in 0..=rng.below(ruler.stops.size + 1) {
+    var words = List<Word>()
+    for _ in 0..rng.below(if rng.below(3) == 0 { 9 } else { 3 }) {
+      space = spaces[rng.below(spaces.size)]
+      words.push(random_word(edit rng, space))
+    }
+
+    entry.pieces.push(Piece { words })
+  }
+
+  entry
+}
+
+fn dot_for(ruler: Ruler) -> Str {
+  if ruler.grid.dot_width == 1 { "·" } else { "・" }
+}
+
+test "typed text is measured in cells, and drawn where its layout says" {
+  var rng = random.new(2), seen = Set<Text>()
+  for _ in 0..2000 {
+    ruler = random_ruler(edit rng)
+    known = random_entry(edit rng, ruler, spaces: [1])
+    typed = known.pieces.map(piece => piece.words.map(word => word.text).join(" ")).join("\t")
+    entry = monospace.entry(typed, known.indent)
+    expect entry.pieces.map(piece => piece.words) == known.pieces.map(piece => piece.words)
+
+    layout = ruler.set(entry)
+    expect monospace.lines(ruler, entry, dot_for(ruler))
+      == expected_lines(layout, entry, dot_for(ruler), ruler.grid.dot_width)
+
+    if not layout.leaders.is_empty() { seen.add(dot_for(ruler)) }
+    for span in layout.spans {
+      seen.add(span.fit.name)
+      if span.from > 0 { seen.add("wrapped") }
+      if span.width == 0 { seen.add("no width") }
+    }
+  }
+
+  // Otherwise the inputs are too tame to show much.
+  expect seen == Set.of(["aligned", "shifted", "too_wide", "wrapped", "no width", "·", "・"])
+}
