@@ -35,4 +35,6 @@
   mark, or comes after its last digit, so "12*" lines up with "12.50".
 - A number that's wider than the page wraps like text, outside the zone, and is reported as shifted.
 - In text, a run of ASCII whitespace is one space, and a line break doesn't force a new line.
+- In a terminal, a word that's built by hand gets `space_before` blank cells, and its text is taken
+  to be as wide as it says. So the text may hold color codes.
 - Text runs from left to right, and words are never hyphenated.

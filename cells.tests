@@ -120,3 +120,13 @@ test "typed text is measured in cells, and drawn where its layout says" {
   // Otherwise the inputs are too tame to show much.
   expect seen == Set.of(["aligned", "shifted", "too_wide", "wrapped", "no width", "·", "・"])
 }
+
+test "an entry that's built by hand is drawn where its layout says" (seed: u32) {
+  var rng = random.new(seed)
+  for _ in 0..10 {
+    ruler = random_ruler(edit rng)
+    entry = random_entry(edit rng, ruler, spaces: [0, 1, 3])
+    expect monospace.lines(ruler, entry, dot_for(ruler))
+      == expected_lines(ruler.set(entry), entry, dot_for(ruler), ruler.grid.dot_width)
+  }
+}

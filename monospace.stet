@@ -3,7 +3,7 @@
 pub module
 
 import unicode
-import ./tabstops { Entry, Grid, Length, NoStop, Ruler }
+import ./tabstops { Entry, Grid, Length, NoStop, Ruler, Word }
 
 // A dot in every other cell.
 pub const spaced_dots: Grid = Grid { pitch: 2, dot_width: 1 }
@@ -21,7 +21,8 @@ pub fn lines(ruler: Ruler, entry: Entry, dot: Str = ".") -> List<Text> fails NoS
   layout = ruler.set(entry)
   var marks = List.filled(layout.line_count(), List<Mark>())
   for span in layout.spans {
-    marks[span.line].push(Mark { x: span.x, width: span.width, text: entry.text_of(span) })
+    text = spaced(entry.pieces[span.piece].words[span.from..span.to])
+    marks[span.line].push(Mark { x: span.x, width: span.width, text })
   }
 
   for dots in layout.leaders {
@@ -35,6 +36,17 @@ pub fn lines(ruler: Ruler, entry: Entry, dot: Str = ".") -> List<Text> fails NoS
   }
 
   marks.map(draw)
+}
+
+// Each space is as wide as it was measured, or all that follows it on the line would move.
+fn spaced(words: [Word]) -> Text {
+  var text = ""
+  for index, word in words {
+    if index > 0 { text.add(" ".repeat(word.space_before)) }
+    text.add(word.text)
+  }
+
+  text
 }
 
 data Mark { x: Length, width: Length, text: Text }

@@ -1,4 +1,4 @@
-import ./tabstops { Grid, Stop }
+import ./tabstops { Grid, Piece, Stop, Word }
 
 fn ruler() -> Ruler {
   stops = [Stop { at: 10, align: :decimal }]
@@ -12,6 +12,17 @@ test "a wide character takes two cells, and an accent takes none" {
 
 test "an entry keeps its indent and its decimal mark" {
   expect lines(ruler(), entry("Tee\t4,5", indent: 2, decimal_mark: ',')) == ["  Tee    4,5"]
+}
+
+test "a space is drawn as wide as it was measured, so the number stays in its column" {
+  words = [
+    Word { width: 2, text: "on" },
+    Word { width: 2, text: "ly" },
+    Word { width: 1, space_before: 3, text: "a" },
+  ]
+
+  by_hand = Entry { pieces: [Piece { words }, entry("4.5").pieces[0]] }
+  expect lines(ruler(), by_hand) == ["only   a 4.5"]
 }
 
 test "an empty entry is a blank line" { expect lines(ruler(), entry("")) == [""] }
