@@ -119,6 +119,9 @@ These hold for `Ruler.set`, with every ruler and entry. rules.stet has their exa
   entry takes one line and every piece is aligned there.
 - It fails exactly when a piece has no stop. It never panics, and it always ends.
 
+`monospace.lines` always ends too, and never panics if its dot is as wide as the grid's. It needs
+memory for every cell, which the proof takes for granted.
+
 ## What's only tested
 - Where lines break, and which way out is chosen. These are compared with a slow, plain version on 5,000 random entries.
 - Which rulers `Ruler.new` refuses, how text is split and measured, and drawing for a terminal.

@@ -2,6 +2,8 @@
 
 pub module
 
+must only panic explicitly
+
 import unicode
 import ./tabstops { Entry, Grid, Length, NoStop, Ruler, Word }
 
@@ -17,6 +19,8 @@ pub fn entry(text: Str, indent: Length = 0, decimal_mark: Char = '.') -> Entry {
 // grid says. A word that's too wide is drawn in full, so call `ruler.set` to find out about one.
 pub fn lines(ruler: Ruler, entry: Entry, dot: Str = ".") -> List<Text> fails NoStop {
   require unicode.display_width(dot) == ruler.grid.dot_width
+  claim never panics
+  claim terminates
 
   layout = ruler.set(entry)
   var marks = List.filled(layout.line_count(), List<Mark>())
