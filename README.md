@@ -119,12 +119,14 @@ These hold for `Ruler.set`, with every ruler and entry. rules.stet has their exa
   entry takes one line and every piece is aligned there.
 - It fails exactly when a piece has no stop. It never panics, and it always ends.
 
+`Ruler.new` refuses just the rulers that NOTES.md lists, and keeps the others as they were given.
+
 `monospace.lines` always ends too, and never panics if its dot is as wide as the grid's. It needs
 memory for every cell, which the proof takes for granted.
 
 ## What's only tested
 - Where lines break, and which way out is chosen. These are compared with a slow, plain version on 5,000 random entries.
-- Which rulers `Ruler.new` refuses, how text is split and measured, and drawing for a terminal.
+- Which error a refusal gives, how text is split and measured, and drawing for a terminal.
 
 Three mistakes by a caller are checked at run time, and panic: a length that's out of range, a span
 whose words aren't in the entry that's asked for its text, and a terminal dot whose width isn't the

@@ -47,6 +47,19 @@ pub fn Ruler.new(
   grid: Grid,
   hang: Length = 0,
 ) -> Ruler fails RulerError {
+  claim succeeds
+    == (number_zone <= width
+      and 0 < grid.dot_width <= grid.pitch
+      and are_in_order(old stops, width))
+  claim if succeeds {
+    result.width == width
+      and result.stops == old stops
+      and result.number_zone == number_zone
+      and result.gap == gap
+      and result.grid == grid
+      and result.hang == hang
+  }
+
   if number_zone > width { fail :zone_wider_than_page }
   if grid.dot_width == 0 or grid.dot_width > grid.pitch { fail :bad_dot_width }
   for index, stop in stops {

@@ -161,6 +161,13 @@ spec fn hold_entry(spans: [Span], entry: Entry, count: Int) -> Bool {
     }
 }
 
+// Each stop is on the page, and to the right of all those before it.
+spec fn are_in_order(stops: [Stop], width: Int) -> Bool {
+  every j, stop in stops {
+    stop.at <= width and every i in 0..j { stops[i].at < stop.at }
+  }
+}
+
 spec fn is_text_stop(stop: Stop, ruler: Ruler) -> Bool {
   stop.at < ruler.width - ruler.number_zone and stop.align is not :decimal
 }
