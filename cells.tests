@@ -1,9 +1,10 @@
 // Compares what's drawn for a terminal with the layout, cell by cell.
 
 import random
+import unicode
 import ./monospace
 import ./samples { random_ruler }
-import ./tabstops { Entry, Layout, Piece, Ruler, Word }
+import ./tabstops { Entry, Layout, Piece, Ruler, Stop, Word }
 
 // The widths are written out, so that a slip in measuring can't change what's expected too.
 table Glyph      | shown: Str               | cells: Size {
@@ -128,5 +129,23 @@ test "an entry that's built by hand is drawn where its layout says" (seed: u32) 
     entry = random_entry(edit rng, ruler, spaces: [0, 1, 3])
     expect monospace.lines(ruler, entry, dot_for(ruler))
       == expected_lines(ruler.set(entry), entry, dot_for(ruler), ruler.grid.dot_width)
+  }
+}
+
+// The proofs align a piece by the point that it's given. This checks that it's the right point.
+test "a price's decimal mark is drawn in its stop's cell" (whole: u32, has_cents: Bool) {
+  stops = [Stop { at: 30, align: :decimal, has_leader: true }]
+  ruler = Ruler.new(width: 44, stops, number_zone: 16, gap: 1, grid: monospace.spaced_dots)
+  for (mark, separator) in [(".", ""), (".", ","), (".", "’"), (",", "."), (",", " ")] {
+    for prefix in ["", "$", "￥", "Rs.", "ca. ", "約 ", "(-"] {
+      for suffix in ["", "*", " 円", " per 0.5 l"] {
+        before = prefix + Int(whole).with_commas().replace(",", separator)
+        after = if has_cents { "{mark}50{suffix}" } else { copy suffix }
+        entry = monospace.entry("寿司\t{before}{after}", decimal_mark: mark.char_list()[0])
+        [line] = monospace.lines(ruler, entry) else panic("it fits on one line")
+        expect line.ends_with(before + after)
+        expect unicode.display_width(line[..line.size - after.size]) == 30
+      }
+    }
   }
 }
