@@ -3,7 +3,7 @@
 
 import random
 import ./samples { random_ruler }
-import ./tabstops { Dots, Entry, Fit, Grid, Layout, Piece, Ruler, Span, Stop, Word }
+import ./tabstops { Align, Dots, Entry, Fit, Grid, Layout, Piece, Ruler, Span, Stop, Word }
 
 data Line { from: Size, to: Size, x: Int, width: Int, fit: Fit }
 
@@ -173,4 +173,28 @@ test "layouts match the plain version" {
 
   // Otherwise the inputs are too tame to show much.
   expect seen == Set.of(["aligned", "shifted", "too_wide", "wrapped", "next stop", "dots"])
+}
+
+fn piece_of(widths: [Size]) -> Piece {
+  Piece { words: widths.map(width => Word { width, space_before: 1 }) }
+}
+
+// Random lengths seldom tie, and seldom are 0 at just the edge where that matters.
+test "every layout on a tiny page matches the plain version" {
+  set_time_limit(120s)
+  pieces = [piece_of([]), piece_of([2]), piece_of([0, 0]), piece_of([0, 2]), piece_of([1, 1, 1])]
+  grid = Grid { pitch: 2, dot_width: 1, min_dots: 1 }
+  first = Stop { at: each(0..=3), align: each(Align.all), has_leader: true }
+  second_align = each(Align.all)
+  for at in first.at + 1..=4 {
+    stops = [first, Stop { at, align: second_align, has_leader: true }]
+    for (number_zone, gap, hang) in [(0, 1, 0), (1, 0, 1), (2, 0, 0), (4, 1, 1)] {
+      ruler = Ruler.new(width: 4, stops, number_zone, gap, grid, hang)
+      for n in 0..125 {
+        entry = Entry { pieces: [pieces[n / 25], pieces[n / 5 % 5], pieces[n % 5]] }
+        spans = model_spans(ruler, entry)
+        expect ruler.set(entry) == Layout { spans, leaders: model_leaders(ruler, entry, spans) }
+      }
+    }
+  }
 }
