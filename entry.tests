@@ -12,6 +12,16 @@ test "text is split into pieces at tabs, and into words at spaces" {
   expect entry.pieces[1].is_empty()
 }
 
+test "a space is measured as a space" {
+  piece = Piece.of_text("No. 5.25", text => 10 * text.size - 7 * text.count(" "))
+  expect piece.words.map(word => (word.space_before, word.width)) == [(3, 30), (3, 40)]
+  expect piece.point == 43
+}
+
+test "every kind of ASCII whitespace is a space, even a line break" {
+  expect joined(Piece.of_text("a\r\nb\u{c}c\td\n", ten_for_each_char).words) == "a b c d"
+}
+
 test "a no-break space keeps two words together" {
   expect Piece.of_text("Op.\u{a0}27 No.\u{a0}2", ten_for_each_char).words.size == 2
 }
@@ -28,6 +38,7 @@ test "the point is the first number's decimal mark" {
   expect before_point("1 200,50 €", ',') == "1 200"
   expect before_point("1\u{202f}200,50", ',') == "1\u{202f}200"
   expect before_point("1’200.–", '.') == "1’200"
+  expect before_point("1'200.50", '.') == "1'200"
   expect before_point("3.20 per 0.5 l", '.') == "3"
   expect before_point("١٢٫٥", '٫') == "١٢"
   expect before_point(".5", '.') == ""
@@ -43,6 +54,7 @@ test "a whole number's point comes after its last digit" {
 
 test "a period that ends a word isn't a decimal point" {
   expect before_point("Rs.12.50", '.') == "Rs.12"
+  expect before_point("p.12", '.') == "p.12"
   expect before_point("ca. 12", '.') == "ca. 12"
   expect before_point("n.a.", '.') is none
 }

@@ -29,7 +29,7 @@ test "a span says which words it holds, and where" {
     Span { line: 1, x: 29, width: 1, piece: 2, from: 0, to: 1, stop: page, fit: :aligned },
   ]
 
-  expect entry.text_of(layout.spans[1]) == "the world"
+  expect layout.spans.map(span => entry.text_of(span)) == ["The long way round", "the world", "7"]
 }
 
 test "a number follows the last line of a wrapped title" {
@@ -57,6 +57,7 @@ test "an empty piece skips its stop, and is in nobody's way" {
 
 test "a piece that has no stop is refused" {
   expect contents().set(monospace.entry("1\tTitle\t9\t\tmore")) fails NoStop { piece: 4 }
+  expect contents().set(monospace.entry("1\tTitle\t9\tone\ttwo")) fails NoStop { piece: 3 }
   expect contents().set(monospace.entry("1\tTitle\t9\t\t")).spans.size == 3
   expect "{NoStop { piece: 4 }}" == "the ruler has no stop for tab 4"
 }

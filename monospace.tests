@@ -1,3 +1,5 @@
+import sim
+import tasks
 import ./tabstops { Grid, Piece, Stop, Word }
 
 fn ruler() -> Ruler {
@@ -31,4 +33,10 @@ test "a leader can be drawn with any mark" {
   stops = [Stop { at: 12, align: :right, has_leader: true }]
   wide = Ruler.new(width: 12, stops, number_zone: 2, gap: 0, grid: Grid { pitch: 2, dot_width: 2 })
   expect lines(wide, entry("序\t1"), dot: "・") == ["序・・・・ 1"]
+}
+
+test "a dot that isn't as wide as the grid's is the caller's mistake" {
+  sim.allow_panics(1)
+  dot = each("", "・")
+  expect tasks.isolated(() => lines(ruler(), entry("a"), dot)) fails tasks.StopReport { .. }
 }
