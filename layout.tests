@@ -71,3 +71,10 @@ test "the largest lengths don't overflow" {
   expect layout.line_count() == 10
   expect layout.leaders == [Dots { line: 9, x: 0, count: most - 1, pitch: 1 }]
 }
+
+// Work that grew with the square of the words would take this past a test's time limit.
+test "an entry of 300,000 words is set and drawn" {
+  drawn = monospace.lines(contents(), monospace.entry("1\t{"word ".repeat(300_000)}\t9"))
+  expect drawn.size == 75_000
+  expect drawn[74_999] == "      word word word word    9"
+}
