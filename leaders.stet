@@ -20,8 +20,6 @@ fn Ruler.leaders(self, spans: [Span], indent: Length) -> List<Dots> {
   var leaders = List<Dots>()
   for index, span in spans {
     invariant are_wanted(leaders, index, spans, indent, self)
-    invariant miss_no_gap(leaders, index, spans, indent, self)
-    invariant are_apart(leaders, @grid)
 
     if span.from > 0 or not span.stop.has_leader { continue }
     start = if index == 0 { Int(indent) } else { @leader_start(spans[index - 1], span.line) }

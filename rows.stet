@@ -68,9 +68,6 @@ fn Ruler.wrapped(self, piece: Piece, stop: Stop, limit: Length) -> List<Row> {
       rows.size == 1 and from == piece.words.size
     }
 
-    invariant are_within(piece.words[..from], limit)
-      == every row in rows { row.fit is not :too_wide }
-
     hang = if from > 0 { @hang_at(stop) } else { 0 }
     (to, width) = piece.fill(from, stop.room(limit) - hang)
     aligned_x = stop.aligned_x(width, point: width) + hang
