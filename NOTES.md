@@ -10,6 +10,9 @@
   The choice that needs the fewest lines wins, and a tie goes to wrapping inside the column.
 - **May a number take the next stop?** Not here. In a price list with two columns, it would turn the
   small size's price into the large one's. Only stops left of the zone are left or taken.
+- **Where does a number go that doesn't fit at its stop?** SPEC.md puts the margins first, so it's
+  shifted just far enough to stay inside them, and says so. One that's wider than the page wraps left
+  of the zone. Either may then stand under another column, though it keeps its own stop.
 
 ## Rules that must always hold
 1. Pieces never overlap.
@@ -20,6 +23,9 @@
 5. No word is lost, repeated or put out of order.
 6. A piece is aligned at its stop, or else the layout says that it isn't.
 7. A number never moves to another column.
+8. Dots fill the gap before each piece whose stop has a leader, if there's room, and no other gap.
+9. No line is skipped, and an entry whose pieces all fit at their stops takes one line.
+10. A terminal shows each word and dot in the cell that the layout gives it.
 
 ## Other rules
 - `Ruler.new` refuses stops that are out of order, at the same place or past the margin, a zone
@@ -29,6 +35,7 @@
 - A leader starts at the last piece that has words, so it runs through skipped stops. Before a piece
   that was pushed to a new line, it starts where the previous piece would have wrapped to, or under
   that piece's last line if it isn't left-aligned.
+- A piece that takes a later stop has that stop's alignment and leader, and not its own.
 - Dots may enter the number zone. A gap with room for fewer than `min_dots` (2 by default) has none.
 - Only left-aligned pieces have a hanging indent. Centering gives an odd unit to the right side.
 - A decimal piece with no point ends at its stop. In text, the point is the first number's decimal

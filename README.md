@@ -102,32 +102,40 @@ These hold for `Ruler.set`, with every ruler and entry. rules.stet has their exa
 - Pieces never overlap, and those on one line are at least `gap` apart.
 - No piece crosses a margin, except a word that's reported as too wide. A word is only reported in
   the case that the table gives.
-- A piece stays whole in the three cases above. Nothing else enters the number zone, except such a
-  word.
-- Every dot is on the grid, inside the margins, and at least `gap` from each piece on its line.
-- There's one run of dots before each piece whose stop has a leader, if the gap has room for
-  `min_dots`. It fills that gap, with no room for another dot at either end. There are no other
-  runs, and no two overlap.
+- A piece stays whole in the three cases above. No other piece enters the number zone, apart from a
+  word that's reported as too wide.
 - Every word is placed once, in order, and each span is as wide as its words and their spaces.
 - A span that says it's aligned is. A shifted one has moved no further than it must: a whole piece
   to stay inside the margins, and a wrapped line to stay out of the zone too.
 - A piece whose stop is for numbers keeps that stop, and no other piece takes it. If it fits there
   between the margins, it's whole and exactly aligned, whatever else is in the entry.
 - Lines count from 0 to just below `line_count()`, and none is blank unless the entry is empty. A
-  piece only starts a new line if it wouldn't be clear of the one before it.
-- If every piece fits at its own stop, clear of the others and with its text out of the zone, the
-  entry takes one line and every piece is aligned there.
+  piece only starts a new line if, where it's put, it wouldn't be clear of the one before it.
+- If every piece fits at its own stop, clear of the others, and only those at stops for numbers
+  reach into the zone, the entry takes one line and every piece is aligned at its own stop.
+- Every dot is on the grid, inside the margins, and at least `gap` from each piece on its line.
+- There's one run of dots before each piece that's set at a stop with a leader, on its first line,
+  if the gap has room for `min_dots`. It fills that gap, with no room for another dot at either end.
+  There are no other runs, and no two overlap.
 - It fails exactly when a piece has no stop. It never panics, and it always ends.
 
 `Ruler.new` refuses just the rulers that NOTES.md lists, and keeps the others as they were given.
 
-`monospace.lines` always ends too, and never panics if its dot is as wide as the grid's. It needs
-memory for every cell, which the proof takes for granted.
+`monospace.lines` always ends, and never panics if its dot is as wide as the grid's.
+
+The proofs take an entry's widths and points as given, and say nothing about the text that's drawn.
+They assume that memory doesn't run out, and a terminal line needs some for each of its cells.
 
 ## What's only tested
-- Where lines break, and which way out is chosen. These are compared with a slow, plain version on 5,000 random entries.
-- Which error a refusal gives, how text is split and measured, and drawing for a terminal.
+- In an entry whose pieces don't all fit, where lines break, which way out is chosen, and which
+  later stop is taken. Whole layouts are compared with a slow, plain version, on 5,000 random
+  entries and on 80,000 combinations of stops and pieces on a tiny page.
+- How text is split and measured, and where a number's point is. Generated prices are checked to
+  have their decimal mark drawn in the stop's cell.
+- What's drawn for a terminal. It's compared with the layout cell by cell, on random text with wide,
+  combining and invisible characters, and with narrow and wide dots.
+- Which piece or fault an error names, and what `Entry.text_of` returns.
 
-Three mistakes by a caller are checked at run time, and panic: a length that's out of range, a span
-whose words aren't in the entry that's asked for its text, and a terminal dot whose width isn't the
-grid's.
+## What's checked at run time
+Three mistakes by a caller panic: a length that's out of range, a span whose words aren't in the
+entry that's asked for its text, and a terminal dot whose width isn't the grid's.
