@@ -11,8 +11,8 @@
 - **May a number take the next stop?** Not here. In a price list with two columns, it would turn the
   small size's price into the large one's. Only stops left of the zone are left or taken.
 - **Where does a number go that doesn't fit at its stop?** SPEC.md puts the margins first, so it's
-  shifted just far enough to stay inside them, and says so. One that's wider than the page wraps left
-  of the zone. Either may then stand under another column, though it keeps its own stop.
+  shifted just far enough to stay inside them, and says so. One that's wider than the page wraps
+  left of the zone. Either may then stand under another column, though it keeps its own stop.
 
 ## Rules that must always hold
 1. Pieces never overlap.
