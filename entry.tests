@@ -59,6 +59,12 @@ test "a period that ends a word isn't a decimal point" {
   expect before_point("n.a.", '.') is none
 }
 
+test "nor is one that ends a currency's abbreviation" {
+  currency = each("रु.", "ரூ.", "S/.", "B/.")
+  expect before_point("{currency}12.50", '.') == "{currency}12"
+  expect before_point("{currency}12", '.') == "{currency}12"
+}
+
 test "any text can be measured" (text: Text, mark: Char) {
   entry = Entry.of_text(text, ten_for_each_char, decimal_mark: mark)
   expect entry.pieces.size == text.count("\t") + 1
