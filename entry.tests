@@ -65,6 +65,32 @@ test "nor is one that ends a currency's abbreviation" {
   expect before_point("{currency}12", '.') == "{currency}12"
 }
 
+test "whatever comes before a number, its own decimal mark is its point" (text: Text, whole: u16) {
+  words = unicode.split_where(text, unicode.is_digit).join("")
+  for mark in ['.', ','] {
+    for prefix in [words, "{words}{mark}"] {
+      expect before_point("{prefix}{whole}{mark}50", mark) == "{prefix}{whole}"
+    }
+  }
+}
+
+test "a word in any script may end with a period, just before a whole number" {
+  set_time_limit(120s)
+  for code in 0..0x20000 {
+    char = Char.of(u32(code)) else continue
+    is_part_of_word =
+      unicode.category(char).label[0] is 'L' | 'M' or char is '\u{200c}' | '\u{200d}'
+    if is_part_of_word { expect before_point("a{char}.12", '.') == "a{char}.12" }
+  }
+}
+
+// Code that took no period for a decimal point would pass the two tests above.
+test "a number may start with its decimal mark, after a space, a sign or a bracket" {
+  prefix = each("", "ca. ", "S/. ", "$", "US$", "€", "❤\u{fe0f}", "-", "a−", "±", "<", "(", "/")
+  expect before_point("{prefix}.50", '.') == prefix
+  expect before_point("{prefix}.50. Or 1.25", '.') == prefix
+}
+
 test "any text can be measured" (text: Text, mark: Char) {
   entry = Entry.of_text(text, ten_for_each_char, decimal_mark: mark)
   expect entry.pieces.size == text.count("\t") + 1
