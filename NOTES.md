@@ -40,6 +40,8 @@
 - Only left-aligned pieces have a hanging indent. Centering gives an odd unit to the right side.
 - A decimal piece with no point ends at its stop. In text, the point is the first number's decimal
   mark, or comes after its last digit, so "12*" lines up with "12.50".
+- A period just before a number's first digit is its point, as in "$.50", unless it ends a word, as
+  in "Rs.50" or "S/.50", or the number has a mark of its own, as in "₹.50.00".
 - A number that's wider than the page wraps like text, outside the zone, and is reported as shifted.
 - In text, a run of ASCII whitespace is one space, and a line break doesn't force a new line.
 - In a terminal, a word that's built by hand gets `space_before` blank cells, and its text is taken

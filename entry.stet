@@ -38,10 +38,12 @@ fn joined(words: [Word]) -> Text { words.map(word => word.text).join(" ") }
 fn before_point(text: Str, mark: Char) -> Text? {
   chars = text.char_list()
   first_digit = try chars.find_where(unicode.is_digit)
-  point = if starts_with_mark(chars[..first_digit], mark) {
+  end = whole_part_end(chars, first_digit, mark)
+  has_fraction = chars.get(end) == mark and is_digit_at(chars, end + 1)
+  point = if starts_with_mark(chars[..first_digit], mark) and not has_fraction {
     first_digit - 1
   } else {
-    whole_part_end(chars, first_digit, mark)
+    end
   }
 
   var start = ""
@@ -51,15 +53,28 @@ fn before_point(text: Str, mark: Char) -> Text? {
 
 // Whether the number that follows `before` is one such as ".5". In "Rs.5" the period ends a word.
 fn starts_with_mark(before: [Char], mark: Char) -> Bool {
-  before.last() == mark and not (before.size > 1 and unicode.is_letter(before[before.size - 2]))
+  before.last() == mark and not ends_with_word(before[..before.size - 1])
+}
+
+// A word's last letter may be followed by accents, vowel signs or joiners, or by the slash of "S/".
+fn ends_with_word(chars: [Char]) -> Bool {
+  for char in reverse chars {
+    is_attached = char == '/'
+      or unicode.category(char) is :nonspacing_mark | :spacing_mark | :enclosing_mark | :format
+    if not is_attached { return unicode.is_letter(char) }
+  }
+
+  false
+}
+
+fn is_digit_at(chars: [Char], at: Int) -> Bool {
+  chars.get(at) is some(char) and unicode.is_digit(char)
 }
 
 fn whole_part_end(chars: [Char], first_digit: Size, mark: Char) -> Size {
   for at in first_digit..chars.size {
-    is_between_groups = chars[at] != mark
-      and is_group_separator(chars[at])
-      and chars.get(at + 1) is some(next)
-      and unicode.is_digit(next)
+    is_between_groups =
+      chars[at] != mark and is_group_separator(chars[at]) and is_digit_at(chars, at + 1)
     if not unicode.is_digit(chars[at]) and not is_between_groups { return at }
   }
 
