@@ -52,6 +52,14 @@ test "a whole number's point comes after its last digit" {
   expect before_point("12 per 0.5 l", '.') == "12"
 }
 
+test "a size that follows a whole price isn't part of it" {
+  expect before_point("24 75cl", '.') == "24"
+  expect before_point("12 6-packs", '.') == "12"
+  expect before_point("9 0.5 l", '.') == "9"
+  expect before_point("1 1/2", '.') == "1"
+  expect before_point("1200 750ml", '.') == "1200"
+}
+
 test "a period that ends a word isn't a decimal point" {
   expect before_point("Rs.12.50", '.') == "Rs.12"
   expect before_point("p.12", '.') == "p.12"
