@@ -60,6 +60,26 @@ test "a size that follows a whole price isn't part of it" {
   expect before_point("1200 750ml", '.') == "1200"
 }
 
+test "a space only joins digits into one number where it could stand between thousands" {
+  space = each(" ", "\u{a0}", "\u{2009}", "\u{202f}", "\u{3000}")
+  rest = each("", "cl", ".50", " l")
+  for (first, may_go_on) in [
+    ("7", true),
+    ("77", true),
+    ("777", true),
+    ("7{space}777", true),
+    ("7777", false),
+    ("77777", false),
+    ("7,777", false),
+    ("7’777", false),
+  ] {
+    for digits in 1..=6 {
+      text = first + space + "5".repeat(digits)
+      expect before_point(text + rest, '.') == if may_go_on and digits == 3 { text } else { first }
+    }
+  }
+}
+
 test "a period that ends a word isn't a decimal point" {
   expect before_point("Rs.12.50", '.') == "Rs.12"
   expect before_point("p.12", '.') == "p.12"
