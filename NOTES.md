@@ -42,6 +42,8 @@
   mark, or comes after its last digit, so "12*" lines up with "12.50".
 - A period just before a number's first digit is its point, as in "$.50", unless it ends a word, as
   in "Rs.50" or "S/.50", or the number has a mark of its own, as in "₹.50.00".
+- A space is only part of a number where it could stand between thousands. So the point of "24 75cl"
+  comes after 24, but "24 750ml" reads as 24,750. Set `point` yourself for such a piece.
 - A number that's wider than the page wraps like text, outside the zone, and is reported as shifted.
 - In text, a run of ASCII whitespace is one space, and a line break doesn't force a new line.
 - In a terminal, a word that's built by hand gets `space_before` blank cells, and its text is taken

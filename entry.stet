@@ -38,8 +38,8 @@ fn joined(words: [Word]) -> Text { words.map(word => word.text).join(" ") }
 fn before_point(text: Str, mark: Char) -> Text? {
   chars = text.char_list()
   first_digit = try chars.find_where(unicode.is_digit)
-  end = whole_part_end(chars, first_digit, mark)
-  has_fraction = chars.get(end) == mark and is_digit_at(chars, end + 1)
+  end = first_digit + whole_part_size(chars[first_digit..], mark)
+  has_fraction = chars.get(end) == mark and count_digits(chars[end + 1..]) > 0
   point = if starts_with_mark(chars[..first_digit], mark) and not has_fraction {
     first_digit - 1
   } else {
@@ -67,19 +67,34 @@ fn ends_with_word(chars: [Char]) -> Bool {
   false
 }
 
-fn is_digit_at(chars: [Char], at: Int) -> Bool {
-  chars.get(at) is some(char) and unicode.is_digit(char)
-}
+// How many characters are in the whole part of the number that `chars` starts with.
+fn whole_part_size(chars: [Char], mark: Char) -> Size {
+  claim result <= chars.size
 
-fn whole_part_end(chars: [Char], first_digit: Size, mark: Char) -> Size {
-  for at in first_digit..chars.size {
-    is_between_groups =
-      chars[at] != mark and is_group_separator(chars[at]) and is_digit_at(chars, at + 1)
-    if not unicode.is_digit(chars[at]) and not is_between_groups { return at }
+  // A space also stands between two numbers, as in "24 75cl", so it only counts before a group of
+  // three digits, in a number that isn't written in some other way.
+  var may_have_spaces = count_digits(chars) <= 3
+  for at, char in chars {
+    if unicode.is_digit(char) { continue }
+
+    digits = count_digits(chars[at + 1..])
+    is_between_groups = if char.is_space() {
+      may_have_spaces and digits == 3
+    } else {
+      is_group_separator(char) and digits > 0
+    }
+
+    if char == mark or not is_between_groups { return at }
+    may_have_spaces = may_have_spaces and char.is_space()
   }
 
   chars.size
 }
 
-// What may stand between the thousands of a number.
-fn is_group_separator(char: Char) -> Bool { char is ',' | '.' | '\'' | '’' or char.is_space() }
+// How many digits these characters start with.
+fn count_digits(chars: [Char]) -> Size {
+  chars.find_where(char => not unicode.is_digit(char)) else chars.size
+}
+
+// What may stand between the thousands of a number, apart from a space.
+fn is_group_separator(char: Char) -> Bool { char is ',' | '.' | '\'' | '’' }
