@@ -45,6 +45,11 @@ test "the point is the first number's decimal mark" {
   expect before_point("$.50", '.') == "$"
 }
 
+test "thousands may be set off by an Arabic separator or a fullwidth comma" {
+  expect before_point("١٬٢٠٠٫٥٠", '٫') == "١٬٢٠٠"
+  expect before_point("￥１，２００", '.') == "￥１，２００"
+}
+
 test "a whole number's point comes after its last digit" {
   expect before_point("12", '.') == "12"
   expect before_point("(1,200)", '.') == "(1,200"
