@@ -50,6 +50,36 @@ test "thousands may be set off by an Arabic separator or a fullwidth comma" {
   expect before_point("￥１，２００", '.') == "￥１，２００"
 }
 
+// Each way of writing numbers has its zero, its thousands separator and its decimal mark.
+const notations: List<(Char, Text, Char)> = [
+  ('0', ",", '.'),
+  ('0', ".", ','),
+  ('0', "\u{a0}", ','),
+  ('0', "\u{202f}", ','),
+  ('0', "'", '.'),
+  ('0', "’", '.'),
+  ('\u{660}', "\u{66c}", '\u{66b}'),  // Arabic
+  ('\u{6f0}', "\u{66c}", '\u{66b}'),  // Persian
+  ('०', ",", '.'),
+  ('０', "，", '．'),
+]
+
+test "a number of any size has its point found, however it's written" (whole: u32) {
+  for (zero, separator, mark) in notations {
+    var before = ""
+    for char in Int(whole).with_commas().chars {
+      if char.to_digit(10) is some(digit) {
+        before.push_char(Char.of(u32(Int(zero) + digit)) else panic("a script has ten digits"))
+      } else {
+        before.add(separator)
+      }
+    }
+
+    expect before_point(before, mark) == before
+    expect before_point("{before}{mark}{zero}{zero}", mark) == before
+  }
+}
+
 test "a whole number's point comes after its last digit" {
   expect before_point("12", '.') == "12"
   expect before_point("(1,200)", '.') == "(1,200"
