@@ -96,5 +96,5 @@ fn count_digits(chars: [Char]) -> Size {
   chars.find_where(char => not unicode.is_digit(char)) else chars.size
 }
 
-// What may stand between the thousands of a number, apart from a space.
-fn is_group_separator(char: Char) -> Bool { char is ',' | '.' | '\'' | '’' }
+// What may stand between the thousands of a number, apart from a space. U+066C is Arabic's.
+fn is_group_separator(char: Char) -> Bool { char is ',' | '.' | '\'' | '’' | '，' | '\u{66c}' }
