@@ -27,6 +27,20 @@ test "a space is drawn as wide as it was measured, so the number stays in its co
   expect lines(ruler(), by_hand) == ["only   a 4.5"]
 }
 
+test "a line break from a word processor is a space, like any other" {
+  line_break = each("\u{b}", "\u{85}", "\u{2028}", "\u{2029}")
+  expect lines(ruler(), entry("Pea{line_break}soup\t4.5")) == ["Pea soup 4.5"]
+}
+
+test "a control code in typed text is shown as a blot, and isn't sent to the terminal" {
+  expect lines(ruler(), entry("Tea\u{8}\u{8}\t4.5")) == ["Tea��    4.5"]
+  expect lines(ruler(), entry("\u{1b}[1mTea\t4.5")) == ["�[1mTea  4.5"]
+}
+
+test "a mark that changes the direction of text is left out" {
+  expect lines(ruler(), entry("Tea\u{202e}\t\u{200f}4.5")) == ["Tea      4.5"]
+}
+
 test "an empty entry is a blank line" { expect lines(ruler(), entry("")) == [""] }
 
 test "a leader can be drawn with any mark" {
