@@ -149,3 +149,34 @@ test "a price's decimal mark is drawn in its stop's cell" (whole: u32, has_cents
     }
   }
 }
+
+// Whether a terminal would do something other than print this character where the cursor is.
+fn upsets_terminal(char: Char) -> Bool {
+  unicode.category(char) is :control | :line_separator | :paragraph_separator
+    or char is '\u{61c}' | '\u{200e}' | '\u{200f}' | '\u{202a}'..='\u{202e}'
+      | '\u{2066}'..='\u{2069}'
+}
+
+// The title is drawn with all that's printable in it, and leaves its price in its column.
+fn expect_harmless(title: Str) {
+  stops = [Stop { at: 30, align: :decimal, has_leader: true }]
+  ruler = Ruler.new(width: 33, stops, number_zone: 6, gap: 1, grid: monospace.spaced_dots)
+  lines = monospace.lines(ruler, monospace.entry("{title}\t4.50"), dot: "·")
+  expect lines.all(line => not line.char_list().any(upsets_terminal))
+  expect lines.last() is some(last) and last.ends_with("4.50") and unicode.display_width(last) == 33
+  expect ink_of(lines.join("")) == ink_of("{title}4.50")
+}
+
+// Leaves out the characters that drawing may add or remove.
+fn ink_of(text: Str) -> List<Char> {
+  text.char_list().filter(char => char is not ' ' | '·' | '�' and not upsets_terminal(char))
+}
+
+test "no character in a title can move its dots or its price" {
+  set_time_limit(120s)
+  for code in 0..0x10000 {
+    if Char.of(u32(code)) is some(char) and char != '\t' { expect_harmless("Pea{char}soup") }
+  }
+}
+
+test "nor can any text" (title: Text) { expect_harmless(title.replace("\t", " ")) }

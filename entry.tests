@@ -22,6 +22,16 @@ test "every kind of ASCII whitespace is a space, even a line break" {
   expect joined(Piece.of_text("a\r\nb\u{c}c\td\n", ten_for_each_char).words) == "a b c d"
 }
 
+test "words are split at spaces, tabs and each of Unicode's line breaks, and nowhere else" {
+  var breaks = List<Int>()
+  for code in 0..0x10000 {
+    char = Char.of(u32(code)) else continue
+    if Piece.of_text("a{char}b", ten_for_each_char).words.size == 2 { breaks.push(code) }
+  }
+
+  expect breaks == [0x9, 0xa, 0xb, 0xc, 0xd, 0x20, 0x85, 0x2028, 0x2029]
+}
+
 test "a no-break space keeps two words together" {
   expect Piece.of_text("Op.\u{a0}27 No.\u{a0}2", ten_for_each_char).words.size == 2
 }
