@@ -45,7 +45,10 @@
 - A space is only part of a number where it could stand between thousands. So the point of "24 75cl"
   comes after 24, but "24 750ml" reads as 24,750. Set `point` yourself for such a piece.
 - A number that's wider than the page wraps like text, outside the zone, and is reported as shifted.
-- In text, a run of ASCII whitespace is one space, and a line break doesn't force a new line.
+- In text, a run of spaces and line breaks is one space, so a line break doesn't force a new line.
+  Words aren't split at other spaces, such as U+00A0 or U+3000.
+- In text for a terminal, any other control character is shown as "�", even in a color code. Marks
+  that change the direction of text are left out.
 - In a terminal, a word that's built by hand gets `space_before` blank cells, and its text is taken
   to be as wide as it says. So the text may hold color codes.
 - Text runs from left to right, and words are never hyphenated.

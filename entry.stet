@@ -21,16 +21,23 @@ pub fn Entry.of_text(
   Entry { pieces: text.split('\t').map(part => Piece.of_text(part, measure, decimal_mark)), indent }
 }
 
-// Splits text into words at ASCII whitespace, and measures them. Each run of whitespace counts as
-// one space, and none is kept at the ends. To keep two words together, join them with U+00A0.
+// Splits text into words at spaces, tabs and line breaks, and measures them. Each run of those
+// counts as one space, and none is kept at the ends. To keep two words together, join them with
+// U+00A0.
 pub fn Piece.of_text(text: Str, measure: fn(Str) -> Length, decimal_mark: Char = '.') -> Piece {
   space_before = measure(" ")
-  words = text.words().map(word => Word { width: measure(word), space_before, text: word })
+  texts = unicode.split_where(text, is_between_words).filter(word => not word.is_empty())
+  words = texts.map(word => Word { width: measure(word), space_before, text: word })
   point = before_point(joined(words), decimal_mark).map(start => measure(start))
   Piece { words, point }
 }
 
 pub fn Piece.is_empty(self) -> Bool { @words.is_empty() }
+
+// A line break that stayed inside a word would start a line that the layout knows nothing of.
+fn is_between_words(char: Char) -> Bool {
+  char is ' ' | '\t' | '\n' | '\u{b}' | '\u{c}' | '\r' | '\u{85}' | '\u{2028}' | '\u{2029}'
+}
 
 fn joined(words: [Word]) -> Text { words.map(word => word.text).join(" ") }
 

@@ -167,6 +167,12 @@ test "a number may start with its decimal mark, after a space, a sign or a brack
 test "any text can be measured" (text: Text, mark: Char) {
   entry = Entry.of_text(text, ten_for_each_char, decimal_mark: mark)
   expect entry.pieces.size == text.count("\t") + 1
+
+  var plain = copy text
+  for line_break in ["\u{b}", "\u{85}", "\u{2028}", "\u{2029}"] {
+    plain = plain.replace(line_break, " ")
+  }
+
   expect entry.pieces.flat_map(piece => piece.words.map(word => word.text))
-    == text.words().map(word => copy word)
+    == plain.words().map(word => copy word)
 }

@@ -10,9 +10,25 @@ import ./tabstops { Entry, Grid, Length, NoStop, Ruler, Word }
 // A dot in every other cell.
 pub const spaced_dots: Grid = Grid { pitch: 2, dot_width: 1 }
 
-// Measures a line whose pieces are separated by tabs.
+// Measures a line whose pieces are separated by tabs. A control code in it becomes "�", so for text
+// in color, build the words yourself.
 pub fn entry(text: Str, indent: Length = 0, decimal_mark: Char = '.') -> Entry {
-  Entry.of_text(text, word => unicode.display_width(word), indent, decimal_mark)
+  Entry.of_text(printable(text), word => unicode.display_width(word), indent, decimal_mark)
+}
+
+// A terminal would act on a control code or a mark of direction, and so move what follows it. Tabs
+// and line breaks are kept, since they only separate pieces and words.
+fn printable(text: Str) -> Text {
+  var kept = ""
+  for char in text.chars {
+    if char.is_space() or not char.is_unsafe_to_print() {
+      kept.push_char(char)
+    } else if unicode.category(char) is not :format {
+      kept.push_char('�')
+    }
+  }
+
+  kept
 }
 
 // Sets an entry that was measured in cells, and returns its lines. `dot` has to be as wide as the
