@@ -109,6 +109,7 @@ These hold for `Ruler.set`, with every ruler and entry. rules.stet has their exa
   to stay inside the margins, and a wrapped line to stay out of the zone too.
 - A piece whose stop is for numbers keeps that stop, and no other piece takes it. If it fits there
   between the margins, it's whole and exactly aligned, whatever else is in the entry.
+- A piece only takes a later stop if it would fit there whole, without entering the zone.
 - Lines count from 0 to just below `line_count()`, and none is blank unless the entry is empty. A
   piece only starts a new line if, where it's put, it wouldn't be clear of the one before it.
 - If every piece fits at its own stop, clear of the others, and only those at stops for numbers

@@ -42,7 +42,7 @@ fn Ruler.choose_stop(self, entry: Entry, index: Size, previous: Span?) -> Stop {
   proved require has_words(entry, index)
     and index <= @stops.size
     and (index > 0 or previous is none)
-  claim may_use(result, index, entry, self)
+  claim may_use(result, index, entry, self) and has_room_at(result, index, entry, self)
   claim if previous is none { result == own_stop_of(index, entry, self) }
   claim if previous is some(span) and fits_after(span.x + span.width, index, entry, self) {
     result == own_stop_of(index, entry, self)
@@ -62,7 +62,10 @@ fn Ruler.own_stop(self, entry: Entry, index: Size) -> Stop {
 // stop, or else the first spare one where it fits whole. Returns none if it needs a new line.
 fn Ruler.stop_after(self, entry: Entry, index: Size, taken: Int) -> Stop? {
   proved require has_words(entry, index) and 0 < index <= @stops.size
-  claim if result is some(stop) { may_use(stop, index, entry, self) }
+  claim if result is some(stop) {
+    may_use(stop, index, entry, self) and has_room_at(stop, index, entry, self)
+  }
+
   claim if fits_after(taken, index, entry, self) { result == @stops[index - 1] }
 
   piece = entry.pieces[index]

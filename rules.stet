@@ -172,6 +172,13 @@ spec fn is_text_stop(stop: Stop, ruler: Ruler) -> Bool {
   stop.at < ruler.width - ruler.number_zone and stop.align is not :decimal
 }
 
+// A piece that has gone to a later stop would fit there whole, and outside the zone.
+spec fn has_room_at(stop: Stop, piece: Int, entry: Entry, ruler: Ruler) -> Bool {
+  stop == own_stop_of(piece, entry, ruler)
+    or (has_words(entry, piece)
+      and is_inside(entry.pieces[piece], stop, ruler.width - ruler.number_zone))
+}
+
 // A piece is at its own stop, unless it has gone from one text stop to a later one.
 spec fn may_use(stop: Stop, piece: Int, entry: Entry, ruler: Ruler) -> Bool {
   if piece == 0 {
@@ -187,6 +194,7 @@ spec fn may_use(stop: Stop, piece: Int, entry: Entry, ruler: Ruler) -> Bool {
 spec fn is_in_place(span: Span, entry: Entry, ruler: Ruler) -> Bool {
   span.piece < entry.pieces.size
     and may_use(span.stop, span.piece, entry, ruler)
+    and has_room_at(span.stop, span.piece, entry, ruler)
     and is_sound(row_of(span), entry.pieces[span.piece], span.stop, ruler)
 }
 
