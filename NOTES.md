@@ -6,8 +6,15 @@
   word starts a line at the left edge and is reported as too wide. So the exception that SPEC.md
   makes for the margin is applied to the zone too. The other choice was to leave the whole piece
   unwrapped, running off the page.
+- **May text that isn't wrapped enter the zone?** SPEC.md only keeps wrapped text out. Here a piece
+  whose first word doesn't fit between its stop and the zone stays whole if the page can hold it. So
+  a title may run to the right margin and push its number down, where a longer one would wrap clear.
+  The other choice is to wrap it, and shift that word to the left.
 - **How is the choice made between wrapping, the next stop and a new line?** SPEC.md doesn't say.
-  The choice that needs the fewest lines wins, and a tie goes to wrapping inside the column.
+  The choice that needs the fewest lines wins, and a tie goes to wrapping inside the column. It only
+  looks one piece ahead. So a piece may take the stop of the one after it, and if that one fits at
+  no later stop, it goes underneath, in the same column. The other choice is to weigh the whole
+  entry.
 - **May a number take the next stop?** Not here. In a price list with two columns, it would turn the
   small size's price into the large one's. Only stops left of the zone are left or taken.
 - **Where does a number go that doesn't fit at its stop?** SPEC.md puts the margins first, so it's
@@ -22,7 +29,7 @@
 4. Leader dots fall on one shared grid, and never touch a piece.
 5. No word is lost, repeated or put out of order.
 6. A piece is aligned at its stop, or else the layout says that it isn't.
-7. A number never moves to another column.
+7. A number never takes another stop.
 8. Dots fill the gap before each piece whose stop has a leader, if there's room, and no other gap.
 9. No line is skipped, and an entry whose pieces all fit at their stops takes one line.
 10. A terminal shows each word and dot in the cell that the layout gives it.

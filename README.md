@@ -49,9 +49,11 @@ line 1, x 17400: 6.50
 line 1, x 8800: 10 dots, one every 800
 ```
 
-`Entry.of_text` splits text at tabs and spaces, and finds each piece's decimal point. If your text
-is already shaped, or mixes fonts, build the `Entry`, `Piece` and `Word` records yourself. Each span
-says which words it holds. The grid starts at the left margin, so rulers with one pitch share it.
+`Entry.of_text` splits text at tabs and spaces, and finds each piece's decimal point. It takes a
+line to be as wide as its words and spaces measured one by one, so draw with no kerning across a
+space, and count any letter spacing after each letter. If your text is already shaped, or mixes
+fonts, build the `Entry`, `Piece` and `Word` records yourself. Each span says which words it holds.
+The grid starts at the left margin, so rulers with one pitch share it.
 
 ## In a terminal
 ```stet
@@ -132,9 +134,14 @@ They assume that memory doesn't run out, and a terminal line needs some for each
   later stop is taken. Whole layouts are compared with a slow, plain version, on 5,000 random
   entries and on 80,000 combinations of stops and pieces on a tiny page.
 - How text is split and measured, and where a number's point is. Generated prices are checked to
-  have their decimal mark drawn in the stop's cell.
+  have their decimal mark drawn in the stop's cell. The point is also checked after any text, before
+  a second number, and in ten notations.
 - What's drawn for a terminal. It's compared with the layout cell by cell, on random text with wide,
   combining and invisible characters, and with narrow and wide dots.
+- That `monospace.entry` lets no control character through to the terminal. Every character up to
+  U+FFFF is tried.
+- That time grows in step with the words. Where pieces take later stops, it grows with the square of
+  the stops, which only shows with thousands of them.
 - Which piece or fault an error names, and what `Entry.text_of` returns.
 
 ## What's checked at run time
