@@ -1,26 +1,5 @@
 # Notes
 
-## Open questions about the spec
-- **What if a piece is wider than the page, and one of its words can't fit beside the number zone?**
-  No layout then keeps it both inside the margin and out of the zone. The piece wraps, and that one
-  word starts a line at the left edge and is reported as too wide. So the exception that SPEC.md
-  makes for the margin is applied to the zone too. The other choice was to leave the whole piece
-  unwrapped, running off the page.
-- **May text that isn't wrapped enter the zone?** SPEC.md only keeps wrapped text out. Here a piece
-  whose first word doesn't fit between its stop and the zone stays whole if the page can hold it. So
-  a title may run to the right margin and push its number down, where a longer one would wrap clear.
-  The other choice is to wrap it, and shift that word to the left.
-- **How is the choice made between wrapping, the next stop and a new line?** SPEC.md doesn't say.
-  The choice that needs the fewest lines wins, and a tie goes to wrapping inside the column. It only
-  looks one piece ahead. So a piece may take the stop of the one after it, and if that one fits at
-  no later stop, it goes underneath, in the same column. The other choice is to weigh the whole
-  entry.
-- **May a number take the next stop?** Not here. In a price list with two columns, it would turn the
-  small size's price into the large one's. Only stops left of the zone are left or taken.
-- **Where does a number go that doesn't fit at its stop?** SPEC.md puts the margins first, so it's
-  shifted just far enough to stay inside them, and says so. One that's wider than the page wraps
-  left of the zone. Either may then stand under another column, though it keeps its own stop.
-
 ## Rules that must always hold
 1. Pieces never overlap.
 2. Nothing crosses a margin, unless it's reported as too wide, and that's only said of a word that
@@ -33,8 +12,29 @@
 8. Dots fill the gap before each piece whose stop has a leader, if there's room, and no other gap.
 9. No line is skipped, and an entry whose pieces all fit at their stops takes one line.
 10. A terminal shows each word and dot in the cell that the layout gives it.
+11. Text at a stop that isn't for numbers never enters the zone, unless one of its words is wider
+    than all the room left of the zone.
+12. After the first tab, each piece is set at a stop to the right of the stop of the piece before
+    it.
 
 ## Other rules
+- Text whose first word doesn't fit at its stop stays whole only if, shifted just inside the
+  margins, it ends at or before the zone's edge. Otherwise it wraps, even if that costs lines. A
+  word that doesn't fit at its place then has a line to itself, moves no further than it must, and
+  is reported as shifted. This goes for a piece of one word, and for an entry's first piece.
+- A too-wide word may enter the zone, as long as it's reported. That's a word that's wider than all
+  the room left of the zone, in a piece that's wider than the page. If the page can hold the piece,
+  it stays whole instead, and is only reported if it's shifted.
+- Fewest lines decides between wrapping, a later stop and a new line, and a tie goes to wrapping.
+  The choice is made piece by piece, and the whole entry isn't weighed.
+- A piece's later stop is the first spare one where it fits whole. If that's the own stop of the
+  next piece that has words, or lies beyond it, that piece is displaced. It has to follow on the
+  same line, at the first spare stop beyond the one just taken where it fits whole, and may displace
+  the next in turn. If any of them finds no such stop, none moves, and no other later stop is tried.
+- An indent counts as a left stop, so one that's in the zone or on its edge is for numbers. It isn't
+  one of the ruler's stops, so it displaces nothing, and rule 12 doesn't compare a stop with it.
+- A number that doesn't fit at its stop is shifted, and not refused. It keeps its stop, but may then
+  stand under another column.
 - `Ruler.new` refuses stops that are out of order, at the same place or past the margin, a zone
   that's wider than the page, and a dot that has no width or is wider than the pitch.
 - An empty entry takes one line. Empty pieces past the last stop are ignored.
