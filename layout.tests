@@ -1,5 +1,5 @@
 import ./monospace
-import ./pictures { page_with, picture }
+import ./pictures { columns, page_with, picture }
 
 fn contents() -> Ruler { page_with([Stop { at: 4 }, Stop { at: 30, align: :right }]) }
 
@@ -41,11 +41,78 @@ test "a number follows the last line of a wrapped title" {
 }
 
 test "a word that leaves its number no room pushes it to a new line" {
-  expect picture(contents(), ["3\t{"x".repeat(22)}\t100", "4\t{"x".repeat(23)}\t100"]) == """
-    3   xxxxxxxxxxxxxxxxxxxxxx 100
-    4   xxxxxxxxxxxxxxxxxxxxxxx
-                               100
+  expect picture(contents(), ["3\t{"x".repeat(21)}\t1000", "4\t{"x".repeat(21)}\t10000"]) == """
+    3   xxxxxxxxxxxxxxxxxxxxx 1000
+    4   xxxxxxxxxxxxxxxxxxxxx
+                             10000
     """
+}
+
+test "a word stays out of the zone, even if its number has room to spare or it costs a line" {
+  entries = ["3\t{"x".repeat(22)}\t100", "4\t{"x".repeat(23)}\t100", "5\t{"x".repeat(24)}\t9"]
+  expect picture(contents(), entries) == """
+    3  xxxxxxxxxxxxxxxxxxxxxx  100
+    4 xxxxxxxxxxxxxxxxxxxxxxx  100
+    5
+     xxxxxxxxxxxxxxxxxxxxxxxx    9
+    """
+}
+
+// Returns the place and the text of each span that's reported as shifted.
+fn shifted_in(ruler: Ruler, text: Str, indent: Length = 0) -> List<(Int, Text)> {
+  entry = monospace.entry(text, indent)
+  shifted = ruler.set(entry).spans.filter(span => span.fit is :shifted)
+  shifted.map(span => (Int(span.x), entry.text_of(span)))
+}
+
+test "text wraps clear of the zone after a long first word" {
+  ruler = columns(40, [12])
+  text = "Session 4\tDonaudampfschifffahrten im Jahr 1912\t7"
+  expect shifted_in(ruler, text) == [(11, "Donaudampfschifffahrten")]
+  expect picture(ruler, [text]) == """
+    Session 4  Donaudampfschifffahrten
+                  im Jahr 1912  . . . . .  7
+    """
+}
+
+test "a long first word is shifted out of the zone, even if it's the only one" {
+  ruler = columns(60, [22, 42])
+  entries = ["Air\tBach\tKammerorchester Basel\t5", "Air\tBach\tKammerorchester\t5"]
+  for text in entries { expect shifted_in(ruler, text) == [(39, "Kammerorchester")] }
+  expect picture(ruler, entries) == """
+    Air                   Bach             Kammerorchester
+                                                Basel . . . .  5
+    Air                   Bach             Kammerorchester     5
+    """
+}
+
+test "an entry's first piece gives up its indent to stay out of the zone" {
+  ruler = columns(40, [])
+  text = "Donaudampfschifffahrtslinien 12\t7"
+  expect shifted_in(ruler, text, indent: 8) == [(6, "Donaudampfschifffahrtslinien")]
+  expect monospace.lines(ruler, monospace.entry(text, indent: 8)).join("\n") == """
+          Donaudampfschifffahrtslinien
+              12  . . . . . . . . . . . .  7
+    """
+}
+
+test "an indent on the zone's edge is for numbers" {
+  expect monospace.lines(columns(12, []), monospace.entry("1 200", indent: 6)) == ["      1 200"]
+}
+
+test "text that's shifted stays whole if it's clear of the zone" {
+  page = Stop { at: 30, align: :right, has_leader: true }
+  ruler = page_with([Stop { at: 6, align: :right }, Stop { at: 14 }, page])
+  text = "\tAppendix A\tTables\t214"
+  expect shifted_in(ruler, text) == [(0, "Appendix A")]
+  expect picture(ruler, [text]) == "Appendix A    Tables  . .  214"
+}
+
+test "a word that's wider than all the room left of the zone stays where it is" {
+  ruler = page_with([Stop { at: 30, align: :right, has_leader: true }])
+  text = "Input/output-and-buffering\t12"
+  expect shifted_in(ruler, text) == []
+  expect picture(ruler, [text]) == "Input/output-and-buffering  12"
 }
 
 test "an empty piece skips its stop, and is in nobody's way" {

@@ -16,11 +16,17 @@ test "dots line up whatever the text on either side" {
 }
 
 test "only the line that has the number has dots" {
-  entries = ["1\tThe long way round the world\t7", "2\t{"x".repeat(25)}\t9"]
+  entries = [
+    "1\tThe long way round the world\t7",
+    "2\t{"x".repeat(25)}\t9",
+    "3\t{"x".repeat(26)}\t9",
+  ]
   expect picture(dotted_contents(), entries) == """
     1   The long way round
           the world . . . . . .  7
-    2   xxxxxxxxxxxxxxxxxxxxxxxxx
+    2
+    xxxxxxxxxxxxxxxxxxxxxxxxx    9
+    3   xxxxxxxxxxxxxxxxxxxxxxxxxx
           . . . . . . . . . . .  9
     """
 }

@@ -62,13 +62,18 @@ fn wrap(ruler: Ruler, piece: Piece, stop: Stop, limit: Int) -> List<Line> {
 
 fn text_end(ruler: Ruler) -> Int { ruler.width - ruler.number_zone }
 
+fn is_for_text(ruler: Ruler, stop: Stop) -> Bool {
+  stop.at < text_end(ruler) and stop.align != :decimal
+}
+
 fn alone(ruler: Ruler, piece: Piece, stop: Stop) -> List<Line> {
   lines = wrap(ruler, piece, stop, text_end(ruler))
   whole = whole_line(ruler, piece, stop)
-  opens_into_zone = stop.at == text_end(ruler) and stop.align != :right
-  wraps_badly =
-    opens_into_zone or lines[0].fit != :aligned or lines.any(line => line.fit == :too_wide)
-  if wraps_badly and whole.fit != :too_wide { [whole] } else { lines }
+  ends_on_edge = stop.at == text_end(ruler) and stop.align == :right
+  stays_whole = (not is_for_text(ruler, stop) and not ends_on_edge)
+    or piece.words.any(word => word.width > text_end(ruler))
+    or (lines[0].fit != :aligned and whole.x + whole.width <= text_end(ruler))
+  if stays_whole and whole.fit != :too_wide { [whole] } else { lines }
 }
 
 // stops[n] is piece n's own stop.
@@ -76,7 +81,7 @@ fn landing(ruler: Ruler, stops: [Stop], pieces: [Piece], n: Size, free: Int) -> 
   if alone(ruler, pieces[n], stops[n])[0].x >= free { return stops[n] }
 
   var end = n, later_pieces = 0
-  while end < stops.size and stops[end].at < text_end(ruler) and stops[end].align != :decimal {
+  while end < stops.size and is_for_text(ruler, stops[end]) {
     if n < end < pieces.size and pieces[end].words.size > 0 { later_pieces += 1 }
     end += 1
   }

@@ -15,6 +15,7 @@ fn Row.end(self) -> Int { @x + @width }
 
 // Wraps a piece clear of the number zone, if it can then start at its stop and no word is too wide.
 // Otherwise it's left whole where the page can hold it, which is how a number gets into the zone.
+// Text that would then enter the zone wraps after all, unless no wrapping could keep it out.
 fn Ruler.rows(self, piece: Piece, stop: Stop) -> List<Row> {
   require not piece.is_empty()
   claim hold_words(result, piece.words.size)
@@ -26,9 +27,12 @@ fn Ruler.rows(self, piece: Piece, stop: Stop) -> List<Row> {
   // On the zone's edge only a right stop has room, though a word of no width would fit at any.
   has_room = stop.at < @zone_start() or stop.align is :right
   wrapped = @wrapped(piece, stop, @zone_start())
-  wraps_well =
-    has_room and wrapped[0].fit is :aligned and wrapped.all(row => row.fit is not :too_wide)
-  if not wraps_well and @whole(piece, stop) is some(row) { [row] } else { wrapped }
+  has_wide_word = wrapped.any(row => row.fit is :too_wide)
+  if has_room and wrapped[0].fit is :aligned and not has_wide_word { return wrapped }
+
+  whole = @whole(piece, stop) else return wrapped
+  may_enter_zone = @is_for_numbers(stop) or has_wide_word
+  if may_enter_zone or whole.end() <= @zone_start() { [whole] } else { wrapped }
 }
 
 // Sets a piece on one line. Returns none if it's wider than the page.

@@ -56,6 +56,19 @@ test "a long word gives up its hanging indent, and leaves the rest of its piece 
   expect rows_at(8, :left, "aaaaa bbbbbbb") == [(8, "aaaaa", :aligned), (9, "bbbbbbb", :shifted)]
 }
 
+test "text whose first word doesn't fit at its stop wraps, and that word has a line to itself" {
+  expect rows_at(10, :left, "aaaaaaa b c") == [(9, "aaaaaaa", :shifted), (12, "b c", :aligned)]
+  expect rows_at(14, :center, "aaaaa b") == [(11, "aaaaa", :shifted), (14, "b", :aligned)]
+  expect rows_at(10, :left, "aaaaaaa") == [(9, "aaaaaaa", :shifted)]
+  expect rows_at(4, :left, "x".repeat(16)) == [(0, "x".repeat(16), :shifted)]
+}
+
+test "such text stays whole if it then ends by the zone's edge" {
+  align = each(Align.right, Align.center)
+  expect rows_at(2, align, "aaaaaaaa bbbbb c") == [(0, "aaaaaaaa bbbbb c", :shifted)]
+  expect rows_at(2, align, "aaaaaaaa bbbbbb c")[0] == (0, "aaaaaaaa", :shifted)
+}
+
 test "a piece that can't wrap clear of the zone isn't wrapped if the page can hold it" {
   expect rows_at(0, :left, "a bbbbbbbbbbbbbbbbb") == [(0, "a bbbbbbbbbbbbbbbbb", :aligned)]
 }
