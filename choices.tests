@@ -1,5 +1,5 @@
 import ./monospace
-import ./pictures { page_with, picture }
+import ./pictures { columns, page_with, picture }
 
 fn every_sixth() -> Ruler {
   page_with([Stop { at: 6 }, Stop { at: 12 }, Stop { at: 18 }, Stop { at: 30, align: :right }])
@@ -34,6 +34,87 @@ test "text doesn't move to a stop in the zone, or to one where it would reach in
     123456789012
           abcdefgh
     """
+}
+
+test "a piece doesn't take the next one's stop if that one can't follow on the same line" {
+  expect picture(columns(60, [14, 28, 42]), ["Kindertotenlieder\tMahler\tStrings and harp\t\t5"])
+    == """
+      Kindertotenlieder
+                    Mahler        Strings and harp  . . . . . .  5
+      """
+}
+
+test "with no later stop on offer, wrapping ties with a new line, and wins" {
+  text = "Brandenburg Concerto\tBach\tAcademy of Ancient Music\t\t5"
+  expect picture(columns(60, [14, 28, 42]), [text]) == """
+    Brandenburg
+      Concerto    Bach          Academy of Ancient Music  . .  5
+    """
+}
+
+test "displaced pieces all move on, or none does" {
+  expect picture(columns(70, [14, 26, 38, 52]), [
+    "Kindertotenlieder\tMahler\tVoice\tStrings\t\t5",
+    "Kindertotenlieder\tMahler\tVoice\tStrings and harp\t\t5",
+  ]) == """
+    Kindertotenlieder         Mahler      Voice         Strings . . . .  5
+    Kindertotenlieder
+                  Mahler      Voice       Strings and harp  . . . . . .  5
+    """
+}
+
+test "the piece that's displaced is the next one that has words" {
+  expect picture(columns(36, [4, 8, 12, 16]), [
+    "12345678\ta\t\tb",
+    "12345678\ta\t\t{"b".repeat(15)}",
+  ]) == """
+    12345678    a   b
+    12345678
+        a       bbbbbbbbbbbbbbb
+    """
+}
+
+test "a move that displaces nothing is made, even if the next piece then needs a new line" {
+  expect picture(every_sixth(), ["123456\tabcdefg\t\tb"]) == """
+    123456      abcdefg
+                      b
+    """
+}
+
+// From the right stop at 14, "abcd" would leave room for "e" at 15.
+test "no other later stop is tried for a piece whose move can't be made" {
+  stops = [
+    Stop { at: 4 },
+    Stop { at: 8 },
+    Stop { at: 12 },
+    Stop { at: 14, align: :right },
+    Stop { at: 15 },
+  ]
+  expect picture(page_with(stops), ["12345678\tabcd\te"]) == """
+    12345678
+        abcd    e
+    """
+}
+
+test "a displaced piece moves on, even if it takes no room" {
+  stops = [Stop { at: 2 }, Stop { at: 4 }, Stop { at: 6 }]
+  ruler = Ruler.new(width: 9, stops, number_zone: 0, gap: 0, grid: monospace.spaced_dots)
+  layout = ruler.set(Entry { pieces: [3, 0, 0].map(width => Piece { words: [Word { width }] }) })
+  expect layout.spans.map(span => (span.line, span.stop.at)) == [(0, 0), (0, 4), (0, 6)]
+}
+
+test "an indent that's past a piece's stop doesn't displace it" {
+  expect monospace.lines(every_sixth(), monospace.entry("1\ta\tb\tc", indent: 13))
+    == ["             1", "      a     b     c"]
+}
+
+// Each piece covers the next one's stop, and so starts a move that only fails at the last piece.
+// Work that grew with the cube of the stops would take this past a test's time limit.
+test "an entry of 2,000 pieces, none of which can move, is set" {
+  ruler = columns(16_010, List.filled_by(4000, n => 4 * n + 4))
+  layout = ruler.set(monospace.entry("abcd\t".repeat(1999) + "x".repeat(8007)))
+  expect layout.line_count() == 2000
+  expect layout.spans.all(span => span.x == 4 * span.piece)
 }
 
 test "a price doesn't move to the next size's column" {

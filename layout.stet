@@ -96,7 +96,7 @@ fn Ruler.spans(self, entry: Entry) -> List<Span> {
     every span in result { is_undisturbed(span, entry, self) }
   }
 
-  var spans = List<Span>()
+  var spans = List<Span>(), moves = Deque<Move>()
   for index, piece in entry.pieces {
     invariant is_set_up_to(position(entry, index, 0), spans, entry, self)
     invariant if all_fit(entry, self) {
@@ -104,9 +104,17 @@ fn Ruler.spans(self, entry: Entry) -> List<Span> {
     }
 
     if piece.is_empty() { continue }
-    stop = @choose_stop(entry, index, spans.last())
+
+    // A displaced piece's move is waiting already. One that starts a new line keeps its own stop.
+    if moves.is_empty() and spans.last() is some(previous) {
+      moves = @moves_after(entry, index, previous.end()) else Deque()
+    }
+
+    stop = moves.pop_front()?.stop else @own_stop(entry, index)
+
+    // A piece that has displaced the next one has no need to make room for it.
+    rows = if moves.is_empty() { @choose_rows(entry, index, stop) } else { @rows(piece, stop) }
     spec var done = 0
-    rows = @choose_rows(entry, index, stop)
     for at, row in rows {
       invariant done == if at == 0 { 0 } else { rows[at - 1].to }
       invariant is_set_up_to(position(entry, index, done), spans, entry, self)

@@ -76,37 +76,54 @@ fn alone(ruler: Ruler, piece: Piece, stop: Stop) -> List<Line> {
   if stays_whole and whole.fit != :too_wide { [whole] } else { lines }
 }
 
-// stops[n] is piece n's own stop.
-fn landing(ruler: Ruler, stops: [Stop], pieces: [Piece], n: Size, free: Int) -> Stop? {
-  if alone(ruler, pieces[n], stops[n])[0].x >= free { return stops[n] }
-
+// Returns the first spare stop beyond `stops[after]` where piece n fits whole. Its own is stops[n].
+fn spare(ruler: Ruler, stops: [Stop], pieces: [Piece], n: Size, after: Size, free: Int) -> Size? {
   var end = n, later_pieces = 0
   while end < stops.size and is_for_text(ruler, stops[end]) {
     if n < end < pieces.size and pieces[end].words.size > 0 { later_pieces += 1 }
     end += 1
   }
 
-  for other in n + 1..end - later_pieces {
+  for other in after + 1..end - later_pieces {
     line = whole_line(ruler, pieces[n], stops[other])
     if line.fit == :aligned and line.x >= free and line.x + line.width <= text_end(ruler) {
-      return stops[other]
+      return other
     }
   }
 
   none
 }
 
+// Returns the stop at which piece n joins a line whose last piece is at `stops[last]`.
+fn landing(ruler: Ruler, stops: [Stop], pieces: [Piece], n: Size, last: Size, free: Int) -> Size? {
+  is_displaced = last >= n
+  if not is_displaced and alone(ruler, pieces[n], stops[n])[0].x >= free { return n }
+
+  other = try spare(ruler, stops, pieces, n, after: max(last, n), free)
+  line = whole_line(ruler, pieces[n], stops[other])
+  for next in n + 1..min(other + 1, pieces.size) {
+    if pieces[next].words.size > 0 {
+      _ = try landing(ruler, stops, pieces, next, other, line.x + line.width + ruler.gap)
+      break
+    }
+  }
+
+  other
+}
+
 fn model_spans(ruler: Ruler, entry: Entry) -> List<Span> {
   stops = [Stop { at: entry.indent }] + ruler.stops
   pieces = entry.pieces
   used = List.filled_by(pieces.size, n => n).filter(n => pieces[n].words.size > 0)
-  var spans = List<Span>(), line = 0, free = 0
+  var spans = List<Span>(), line = 0, free = 0, taken: Size = 0
   for order, n in used {
-    stop = if order == 0 { stops[n] } else { landing(ruler, stops, pieces, n, free) else stops[n] }
+    taken = if order == 0 { n } else { landing(ruler, stops, pieces, n, taken, free) else n }
+    stop = stops[taken]
     var lines = alone(ruler, pieces[n], stop)
     if used.get(order + 1) is some(next) {
       last = lines[lines.size - 1]
-      is_pushed = landing(ruler, stops, pieces, next, last.x + last.width + ruler.gap) is none
+      next_free = last.x + last.width + ruler.gap
+      is_pushed = landing(ruler, stops, pieces, next, taken, next_free) is none
       column_end = alone(ruler, pieces[next], stops[next])[0].x - ruler.gap
       narrow = wrap(ruler, pieces[n], stop, column_end)
       is_possible = column_end < text_end(ruler) and narrow.all(part => part.fit == :aligned)
@@ -178,6 +195,49 @@ test "layouts match the plain version" {
 
   // Otherwise the inputs are too tame to show much.
   expect seen == Set.of(["aligned", "shifted", "too_wide", "wrapped", "next stop", "dots"])
+}
+
+// Those rulers seldom have enough stops for text that one piece displaces several.
+test "layouts in crowded columns match the plain version" {
+  var rng = random.new(3), most_displaced = 0
+  for _ in 0..5000 {
+    ruler = crowded_ruler(edit rng)
+    var entry = Entry { pieces: [], indent: rng.below(4) }
+    for _ in 0..=rng.below(ruler.stops.size + 1) { entry.pieces.push(short_piece(edit rng)) }
+
+    spans = model_spans(ruler, entry)
+    expect ruler.set(entry) == Layout { spans, leaders: model_leaders(ruler, entry, spans) }
+
+    var displaced = 0
+    for n in 1..spans.size {
+      before = spans[n - 1]
+      if 0 < before.piece < spans[n].piece {
+        is_displaced = before.stop.at >= ruler.stops[spans[n].piece - 1].at
+        if is_displaced { expect spans[n].line == before.line }
+        displaced = if is_displaced { displaced + 1 } else { 0 }
+        most_displaced = max(most_displaced, displaced)
+      }
+    }
+  }
+
+  // Otherwise the inputs are too tame to show much.
+  expect most_displaced >= 4
+}
+
+fn crowded_ruler(edit rng: random.Rng) -> Ruler {
+  var stops = List<Stop>(), at: Size = 0
+  for _ in 0..3 + rng.below(7) {
+    at += 1 + rng.below(5)
+    align: Align = if rng.below(3) > 0 { :left } else { Align.all[rng.below(4)] }
+    stops.push(Stop { at, align, has_leader: rng.below(2) == 0 })
+  }
+
+  grid = Grid { pitch: 2, dot_width: 1, min_dots: 1 }
+  Ruler.new(at + rng.below(6), stops, rng.below(4), rng.below(2), grid, hang: rng.below(2))
+}
+
+fn short_piece(edit rng: random.Rng) -> Piece {
+  piece_of(List.filled_by([0, 1, 1, 1, 2, 3][rng.below(6)], _ => rng.below(5)))
 }
 
 fn piece_of(widths: [Size]) -> Piece {
