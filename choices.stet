@@ -37,6 +37,41 @@ fn Entry.piece_after(self, index: Size) -> Size? {
   index + 1 + try @pieces[index + 1..].find_where(piece => not piece.is_empty())
 }
 
+// `moves` holds the moves of displaced pieces until their turns come. A piece that has to start a
+// new line goes back to its own stop.
+fn Ruler.choose_stop(
+  self,
+  entry: Entry,
+  index: Size,
+  previous: Span?,
+  edit moves: Deque<Move>,
+) -> Stop {
+  proved require has_stops(entry, self) and has_words(entry, index)
+  proved require (index > 0 or previous is none) and are_moves_from(index, moves, entry, self)
+  claim may_use(result, index, entry, self) and has_room_at(result, index, entry, self)
+  claim are_moves_from(index + 1, moves, entry, self)
+  claim index == 0 or are_beyond(result.at, index + 1, moves, entry, self)
+  claim every at: Int {
+    if are_beyond(at, index, old moves, entry, self) { at < result.at }
+  }
+
+  claim if (old moves).size == 0 and previous is none {
+    result == own_stop_of(index, entry, self) and moves.size == 0
+  }
+
+  claim if previous is some(span) and fits_after(span.x + span.width, index, entry, self) {
+    (old moves).size > 0 or (result == own_stop_of(index, entry, self) and moves.size == 0)
+  }
+
+  if moves.is_empty() and previous is some(span) {
+    moves = @moves_after(entry, index, span.end()) else Deque()
+  }
+
+  // The first move that's waiting is this piece's.
+  prove if moves.size > 0 { moves[0].piece == index }
+  moves.pop_front()?.stop else @own_stop(entry, index)
+}
+
 fn Ruler.own_stop(self, entry: Entry, index: Size) -> Stop {
   require index <= @stops.size
 
@@ -50,6 +85,8 @@ data Move { piece: Size, stop: Stop }
 // to make if it's clear at its own stop. Returns none if it needs a new line.
 fn Ruler.moves_after(self, entry: Entry, index: Size, taken: Int) -> Deque<Move>? {
   proved require has_stops(entry, self) and has_words(entry, index) and index > 0
+  claim if result is some(moves) { are_moves_from(index, moves, entry, self) }
+  claim if fits_after(taken, index, entry, self) { result is some(moves) and moves.size == 0 }
 
   if @is_clear(@rows(entry.pieces[index], @own_stop(entry, index))[0], taken) { return Deque() }
   @move_on(entry, index, taken)
@@ -60,6 +97,7 @@ fn Ruler.moves_after(self, entry: Entry, index: Size, taken: Int) -> Deque<Move>
 // a stop is spare if it leaves one of those for each later piece that belongs there.
 fn Ruler.move_on(self, entry: Entry, index: Size, taken: Int) -> Deque<Move>? {
   proved require has_stops(entry, self) and has_words(entry, index) and index > 0
+  claim if result is some(moves) { are_moves_from(index, moves, entry, self) }
 
   onward = @stops[index - 1..]
   text_stops = onward.find_where(stop => @is_for_numbers(stop)) else onward.size
@@ -67,6 +105,10 @@ fn Ruler.move_on(self, entry: Entry, index: Size, taken: Int) -> Deque<Move>? {
 
   var moves = Deque<Move>(), piece = index, end = taken
   for step in 1..text_stops {
+    invariant has_words(entry, piece) and index <= piece <= index + step - 1
+    invariant lead_up_to(piece, index, moves, entry, self)
+    invariant moves.size == 0 or moves[moves.size - 1].stop.at <= onward[step - 1].at
+
     if step + needed - moves.size > text_stops { break }
 
     stop = onward[step]
@@ -95,4 +137,50 @@ spec fn fits_after(taken: Int, index: Int, entry: Entry, ruler: Ruler) -> Bool {
   piece = entry.pieces.get(index) else return false
   own = own_stop_of(index, entry, ruler)
   fits_whole(piece, own, ruler) and taken + ruler.gap <= place_of(piece, own)
+}
+
+spec fn are_empty(from: Int, to: Int, entry: Entry) -> Bool {
+  every piece in from..to { not has_words(entry, piece) }
+}
+
+// The moves are of the pieces that have words, from `index` on with none left out. Each is to a
+// later stop that its piece may use, and that's beyond the one before it.
+spec fn are_in_turn(index: Int, moves: Deque<Move>, entry: Entry, ruler: Ruler) -> Bool {
+  every n in 0..moves.size {
+    Move { piece, stop } = moves[n]
+    from = if n == 0 { index } else { moves[n - 1].piece + 1 }
+    from <= piece
+      and are_empty(from, piece, entry)
+      and has_words(entry, piece)
+      and may_use(stop, piece, entry, ruler)
+      and has_room_at(stop, piece, entry, ruler)
+      and own_stop_of(piece, entry, ruler).at < stop.at
+      and (n == 0 or moves[n - 1].stop.at < stop.at)
+  }
+}
+
+// The moves are all those that come before the move of `piece`.
+spec fn lead_up_to(piece: Int, index: Int, moves: Deque<Move>, entry: Entry, ruler: Ruler) -> Bool {
+  from = if moves.size == 0 { index } else { moves[moves.size - 1].piece + 1 }
+  are_in_turn(index, moves, entry, ruler) and from <= piece and are_empty(from, piece, entry)
+}
+
+// The moves are in turn, and the last one displaces nothing.
+spec fn are_moves_from(index: Int, moves: Deque<Move>, entry: Entry, ruler: Ruler) -> Bool {
+  if moves.size == 0 { return true }
+  last = moves[moves.size - 1]
+  are_in_turn(index, moves, entry, ruler)
+    and spares_stops(last.stop.at, last.piece + 1, entry, ruler)
+}
+
+// Each piece from `index` on that has words has its own stop to the right of `at`.
+spec fn spares_stops(at: Int, index: Int, entry: Entry, ruler: Ruler) -> Bool {
+  every piece in index..entry.pieces.size {
+    if has_words(entry, piece) { at < own_stop_of(piece, entry, ruler).at }
+  }
+}
+
+// Once the moves are made, the pieces from `index` on will have stops to the right of `at`.
+spec fn are_beyond(at: Int, index: Int, moves: Deque<Move>, entry: Entry, ruler: Ruler) -> Bool {
+  if moves.size == 0 { spares_stops(at, index, entry, ruler) } else { at < moves[0].stop.at }
 }

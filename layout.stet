@@ -43,6 +43,7 @@ NoStop is Shown {
 pub fn Ruler.set(self, entry: Entry) -> Layout fails NoStop {
   claim fails == not has_stops(entry, self)
   claim if succeeds { never_overlap(result.spans, @gap) }
+  claim if succeeds { share_no_stop(result.spans) }
   claim if succeeds { waste_no_line(result.spans, @gap) }
   claim if succeeds { take_lines(result.spans, result.line_count()) }
   claim if succeeds and all_fit(entry, self) {
@@ -55,6 +56,10 @@ pub fn Ruler.set(self, entry: Entry) -> Layout fails NoStop {
 
   claim if succeeds {
     every span in result.spans { keeps_column(span, entry, self) }
+  }
+
+  claim if succeeds {
+    every span in result.spans { spares_zone(span, entry, self) }
   }
 
   claim if succeeds {
@@ -92,25 +97,27 @@ pub fn Ruler.set(self, entry: Entry) -> Layout fails NoStop {
 fn Ruler.spans(self, entry: Entry) -> List<Span> {
   proved require has_stops(entry, self)
   claim is_set_up_to(position(entry, entry.pieces.size, 0), result, entry, self)
+  claim share_no_stop(result)
   claim if all_fit(entry, self) {
     every span in result { is_undisturbed(span, entry, self) }
   }
 
   var spans = List<Span>(), moves = Deque<Move>()
+  spec var last_at = -1  // Where the last stop that was taken is. An indent doesn't count.
   for index, piece in entry.pieces {
     invariant is_set_up_to(position(entry, index, 0), spans, entry, self)
+    invariant share_no_stop(spans) and are_up_to(last_at, index, spans)
+    invariant are_moves_from(index, moves, entry, self)
+    invariant if index <= 1 { last_at == -1 }
+    invariant are_beyond(last_at, index, moves, entry, self)
+    invariant if spans.size == 0 { moves.size == 0 }
     invariant if all_fit(entry, self) {
-      every span in spans { span.piece < index and is_undisturbed(span, entry, self) }
+      moves.size == 0
+        and every span in spans { span.piece < index and is_undisturbed(span, entry, self) }
     }
 
     if piece.is_empty() { continue }
-
-    // A displaced piece's move is waiting already. One that starts a new line keeps its own stop.
-    if moves.is_empty() and spans.last() is some(previous) {
-      moves = @moves_after(entry, index, previous.end()) else Deque()
-    }
-
-    stop = moves.pop_front()?.stop else @own_stop(entry, index)
+    stop = @choose_stop(entry, index, spans.last(), edit moves)
 
     // A piece that has displaced the next one has no need to make room for it.
     rows = if moves.is_empty() { @choose_rows(entry, index, stop) } else { @rows(piece, stop) }
@@ -118,6 +125,12 @@ fn Ruler.spans(self, entry: Entry) -> List<Span> {
     for at, row in rows {
       invariant done == if at == 0 { 0 } else { rows[at - 1].to }
       invariant is_set_up_to(position(entry, index, done), spans, entry, self)
+      invariant share_no_stop(spans)
+      invariant every span in spans {
+        (span.piece == index and span.stop == stop)
+          or (span.piece < index and (span.piece == 0 or span.stop.at <= last_at))
+      }
+
       invariant if all_fit(entry, self) {
         every span in spans {
           span.piece < index + at and is_undisturbed(span, entry, self)
@@ -129,6 +142,8 @@ fn Ruler.spans(self, entry: Entry) -> List<Span> {
       spans.push(Span { line, x, width, piece: index, from, to, stop, fit })
       spec done = to
     }
+
+    spec last_at = if index == 0 { -1 } else { stop.at }
   }
 
   spans
@@ -142,6 +157,13 @@ spec fn is_set_up_to(count: Int, spans: [Span], entry: Entry, ruler: Ruler) -> B
     and every index, span in spans {
       span.line <= index and is_in_place(span, entry, ruler) and keeps_column(span, entry, ruler)
     }
+}
+
+// The spans are of pieces before `index`, and after the first tab none has a stop beyond `at`.
+spec fn are_up_to(at: Int, index: Int, spans: [Span]) -> Bool {
+  every span in spans {
+    span.piece < index and (span.piece == 0 or span.stop.at <= at)
+  }
 }
 
 // A piece's first row shares the line before it if it's clear of what's there.

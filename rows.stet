@@ -44,7 +44,8 @@ fn Ruler.whole(self, piece: Piece, stop: Stop) -> Row? {
       and is_measured(row, piece)
       and row.fit is not :too_wide
       and keeps_margin(row, piece, self)
-      and has_true_fit(row, piece, stop, self)
+      and row.x == max(0, min(place_of(piece, stop), @width - row.width))
+      and (row.fit is :aligned) == (row.x == place_of(piece, stop))
   }
 
   (to, width) = piece.fill(0, @width)

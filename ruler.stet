@@ -18,6 +18,7 @@ pub type Ruler {
   // How far the later lines of a wrapped, left-aligned piece are indented from its first.
   pub readonly hang: Length,
 } where number_zone <= width and 0 < grid.dot_width <= grid.pitch
+  claim are_in_order(@stops, @width)
 
 // A number in one of these cases is the index of the stop that's at fault.
 pub type RulerError =

@@ -39,12 +39,16 @@ spec fn fits_at(stop: Stop, width: Int, limit: Int) -> Bool {
   }
 }
 
-// These are README.md's cases in which the page can hold a piece, and wrapping won't do.
+// These are README.md's cases in which the page can hold a piece, and it isn't wrapped.
 spec fn stays_whole(piece: Piece, stop: Stop, ruler: Ruler) -> Bool {
   zone = ruler.width - ruler.number_zone
-  piece.words.size > 0
-    and width_of(piece.words) <= ruler.width
-    and not (fits_at(stop, piece.words[0].width, zone) and are_within(piece.words, zone))
+  width = width_of(piece.words)
+  if piece.words.size == 0 or width > ruler.width { return false }
+  if not are_within(piece.words, zone) { return true }
+
+  end_inside_margins = min(max(place_of(piece, stop), 0) + width, ruler.width)
+  not fits_at(stop, piece.words[0].width, zone)
+    and (not is_text_stop(stop, ruler) or end_inside_margins <= zone)
 }
 
 spec fn are_within(words: [Word], limit: Int) -> Bool {
@@ -77,11 +81,11 @@ spec fn start_at(stop: Stop, width: Int, point: Int) -> Int {
   }
 }
 
-// A shifted row has moved no further than it must. A whole piece only gives way to the margins, and
-// a wrapped line to the zone too. At a decimal stop, a wrapped line has no point to align, so it
-// counts as shifted even if it ends there.
+// A shifted row has moved no further than it must. A piece that stays whole only gives way to the
+// margins, and a wrapped line to the zone too, even if it's the piece's only word. At a decimal
+// stop, a wrapped line has no point to align, so it counts as shifted even if it ends there.
 spec fn is_least_shift(row: Row, piece: Piece, stop: Stop, ruler: Ruler) -> Bool {
-  is_line = not is_whole(row, piece)
+  is_line = not stays_whole(piece, stop, ruler)
   limit = ruler.width - if is_line { ruler.number_zone } else { 0 }
   hang = if stop.align is :left and row.from > 0 { ruler.hang } else { 0 }
   point = if is_line { row.width } else { piece.point else row.width }
@@ -200,6 +204,24 @@ spec fn is_in_place(span: Span, entry: Entry, ruler: Ruler) -> Bool {
 
 spec fn own_stop_of(piece: Int, entry: Entry, ruler: Ruler) -> Stop {
   if 0 < piece <= ruler.stops.size { ruler.stops[piece - 1] } else { Stop { at: entry.indent } }
+}
+
+// Nothing in the numbers' column is text that could have been kept out of it.
+spec fn spares_zone(span: Span, entry: Entry, ruler: Ruler) -> Bool {
+  piece = entry.pieces.get(span.piece) else return false
+  zone = ruler.width - ruler.number_zone
+  span.x + span.width <= zone
+    or not is_text_stop(own_stop_of(span.piece, entry, ruler), ruler)
+    or not are_within(piece.words, zone)
+}
+
+// After the first tab, each piece's stop is to the right of those of all the pieces before it.
+spec fn share_no_stop(spans: [Span]) -> Bool {
+  every j in 0..spans.size {
+    every i in 0..j {
+      if 0 < spans[i].piece < spans[j].piece { spans[i].stop.at < spans[j].stop.at }
+    }
+  }
 }
 
 // Where a piece would start if it were whole and aligned at this stop.
