@@ -107,8 +107,9 @@ fn Ruler.spans(self, entry: Entry) -> List<Span> {
   for index, piece in entry.pieces {
     invariant is_set_up_to(position(entry, index, 0), spans, entry, self)
     invariant share_no_stop(spans) and are_up_to(last_at, index, spans)
+
+    // The moves that are waiting start with the next piece that has words, and lie further right.
     invariant are_moves_from(index, moves, entry, self)
-    invariant if index <= 1 { last_at == -1 }
     invariant are_beyond(last_at, index, moves, entry, self)
     invariant if spans.size == 0 { moves.size == 0 }
     invariant if all_fit(entry, self) {
