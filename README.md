@@ -74,6 +74,33 @@ The long way round
 the world . . . . .  112
 ```
 
+## When a number doesn't fit
+A number that doesn't fit at its stop is shifted, and not refused. **It may then stand under another
+column,** and be read as that column's. To find out, look for a span whose `fit` isn't `:aligned`.
+`monospace.lines` only returns text, so for a terminal, give the same entry to `ruler.set` too.
+
+```stet
+import local/tabstops { Ruler, Stop }
+import local/tabstops/monospace
+
+fn main() {
+  stops = [Stop { at: 18, align: :decimal }, Stop { at: 27, align: :decimal }]
+  ruler = Ruler.new(width: 30, stops, number_zone: 15, gap: 1, grid: monospace.spaced_dots)
+  for text in ["House red\t6.50\t18.00", "Rioja\t\t24.00 magnum"] {
+    entry = monospace.entry(text)
+    for line in monospace.lines(ruler, entry) { Console.print(line) }
+    for span in ruler.set(entry).spans {
+      if span.fit is not :aligned { Console.print("out of place: {entry.text_of(span)}") }
+    }
+  }
+}
+```
+```text
+House red        6.50    18.00
+Rioja             24.00 magnum
+out of place: 24.00 magnum
+```
+
 ## How an entry is set
 The first piece starts at the entry's indent. The piece after the first tab belongs to the first
 stop, and so on. An empty piece skips a stop. If a piece has no stop, `set` fails with `NoStop`.

@@ -115,6 +115,18 @@ test "a word that's wider than all the room left of the zone stays where it is" 
   expect picture(ruler, [text]) == "Input/output-and-buffering  12"
 }
 
+test "a number that doesn't fit keeps its stop, and is reported though it's under another column" {
+  stops = [Stop { at: 18, align: :decimal }, Stop { at: 27, align: :decimal }]
+  ruler = Ruler.new(width: 30, stops, number_zone: 15, gap: 1, grid: monospace.spaced_dots)
+  entries = ["House red\t6.50\t18.00", "Rioja\t\t24.00 magnum"]
+  expect entries.flat_map(text => shifted_in(ruler, text)) == [(18, "24.00 magnum")]
+  expect ruler.set(monospace.entry(entries[1])).spans[1].stop.at == 27
+  expect picture(ruler, entries) == """
+    House red        6.50    18.00
+    Rioja             24.00 magnum
+    """
+}
+
 test "an empty piece skips its stop, and is in nobody's way" {
   expect picture(contents(), ["Preface\t\t9", "Part One\t\t"]) == """
     Preface                      9

@@ -32,7 +32,8 @@ fn printable(text: Str) -> Text {
 }
 
 // Sets an entry that was measured in cells, and returns its lines. `dot` has to be as wide as the
-// grid says. A word that's too wide is drawn in full, so call `ruler.set` to find out about one.
+// grid says. A word that's too wide is drawn in full, and a number that's shifted may stand under
+// another column, so call `ruler.set` to find out about either.
 pub fn lines(ruler: Ruler, entry: Entry, dot: Str = ".") -> List<Text> fails NoStop {
   require unicode.display_width(dot) == ruler.grid.dot_width
   claim never panics
