@@ -31,6 +31,7 @@
   next piece that has words, or lies beyond it, that piece is displaced. It has to follow on the
   same line, at the first spare stop beyond the one just taken where it fits whole, and may displace
   the next in turn. If any of them finds no such stop, none moves, and no other later stop is tried.
+- A piece at a later stop may still wrap to make room for a next piece that it hasn't displaced.
 - An indent counts as a left stop, so one that's in the zone or on its edge is for numbers. It isn't
   one of the ruler's stops, so it displaces nothing, and rule 12 doesn't compare a stop with it.
 - A number that doesn't fit at its stop is shifted, and not refused. It keeps its stop, but may then

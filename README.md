@@ -112,13 +112,19 @@ chosen, piece by piece, and a tie goes to the first:
 2. **The next piece takes a later stop,** if it fits there whole and the entry has one to spare.
 3. **The next piece goes to a new line,** at its own stop.
 
+A piece that takes the next piece's stop, or one beyond it, displaces that piece, which has to
+follow on the same line at a later stop where it fits whole. That may displace another. If any of
+them can't follow, none moves, and the choice is between wrapping and a new line.
+
 A stop is for numbers if it's a decimal stop, or is in the zone or on its edge. No piece moves to or
 from such a stop, so make the zone cover all of your columns of numbers.
 
 A piece stays whole, and may enter the zone, if the page can hold it and wrapping won't do:
 - Its stop is for numbers, and isn't a right stop on the zone's edge.
-- Or its first word doesn't fit at its stop, between the left margin and the zone.
 - Or one of its words is wider than all the room left of the zone.
+
+Other text whose first word doesn't fit at its stop stays whole if, shifted just inside the margins,
+it ends by the zone's edge. Otherwise it wraps, and that word is shifted, with a line to itself.
 
 | A span's `fit` | What it means |
 |-|-|
@@ -131,11 +137,14 @@ These hold for `Ruler.set`, with every ruler and entry. rules.stet has their exa
 - Pieces never overlap, and those on one line are at least `gap` apart.
 - No piece crosses a margin, except a word that's reported as too wide. A word is only reported in
   the case that the table gives.
-- A piece stays whole in the three cases above. No other piece enters the number zone, apart from a
-  word that's reported as too wide.
+- Text at a stop that isn't for numbers never enters the zone, unless one of its words is wider than
+  all the room left of the zone.
+- A piece stays whole in the three cases above. It only enters the number zone in the first two,
+  apart from a word that's reported as too wide.
+- After the first tab, each piece is set at a stop to the right of the stop of the piece before it.
 - Every word is placed once, in order, and each span is as wide as its words and their spaces.
-- A span that says it's aligned is. A shifted one has moved no further than it must: a whole piece
-  to stay inside the margins, and a wrapped line to stay out of the zone too.
+- A span that says it's aligned is. A shifted one has moved no further than it must: a piece that
+  stays whole to be inside the margins, and any other line to be out of the zone too.
 - A piece whose stop is for numbers keeps that stop, and no other piece takes it. If it fits there
   between the margins, it's whole and exactly aligned, whatever else is in the entry.
 - A piece only takes a later stop if it would fit there whole, without entering the zone.
@@ -157,9 +166,10 @@ The proofs take an entry's widths and points as given, and say nothing about the
 They assume that memory doesn't run out, and a terminal line needs some for each of its cells.
 
 ## What's only tested
-- In an entry whose pieces don't all fit, where lines break, which way out is chosen, and which
-  later stop is taken. Whole layouts are compared with a slow, plain version, on 5,000 random
-  entries and on 80,000 combinations of stops and pieces on a tiny page.
+- In an entry whose pieces don't all fit, where lines break, which way out is chosen, which later
+  stop is taken, and that a displaced piece follows on the same line. Whole layouts are compared
+  with a slow, plain version, on 10,000 random entries, half of them in crowded columns, and on
+  80,000 combinations of stops and pieces on a tiny page.
 - How text is split and measured, and where a number's point is. Generated prices are checked to
   have their decimal mark drawn in the stop's cell. The point is also checked after any text, before
   a second number, and in ten notations.
@@ -167,8 +177,8 @@ They assume that memory doesn't run out, and a terminal line needs some for each
   combining and invisible characters, and with narrow and wide dots.
 - That `monospace.entry` lets no control character through to the terminal. Every character up to
   U+FFFF is tried.
-- That time grows in step with the words. Where pieces take later stops, it grows with the square of
-  the stops, which only shows with thousands of them.
+- That time grows in step with the words. Where pieces look for later stops, it can grow with the
+  square of the stops, which only shows with thousands of them.
 - Which piece or fault an error names, and what `Entry.text_of` returns.
 
 ## What's checked at run time
