@@ -16,6 +16,10 @@
     than all the room left of the zone.
 12. After the first tab, each piece is set at a stop to the right of the stop of the piece before
     it.
+13. With a fitted ruler, every number in its list is whole, in the zone and aligned at its own stop,
+    and an entry's numbers share one line.
+14. If no column was cut, every entry in the list that has no heading takes one line, with each
+    piece aligned at its own stop.
 
 ## Other rules
 - Text whose first word doesn't fit at its stop stays whole only if, shifted just inside the
@@ -60,3 +64,22 @@
 - In a terminal, a word that's built by hand gets `space_before` blank cells, and its text is taken
   to be as wide as it says. So the text may hold color codes.
 - Text runs from left to right, and words are never hyphenated.
+
+### Fitting a ruler
+- A column needs the width of its widest piece, with the indent in column 0, and at least 1. A
+  decimal column needs its widest part before a point plus its widest part from a point on.
+- A piece with no point is all before it. If a point is set by hand past its piece's end, the part
+  before it reaches as far as the point, and there's nothing after it.
+- Headings and pieces with no words count for nothing, and nor do their indents. A heading is a
+  left-aligned piece in any text column but the last, with no words in a later text column.
+- Number columns get what they need. The zone is those columns and the gutter before each.
+- Spare room goes in front of the first text column with a leader, or else widens the last one.
+- Text columns that are short of room are cut to the largest common width that fits, but none below
+  its floor. If the floors don't fit together, all of them are taken as 1.
+- A floor is the most that one word needs, at least 1 and at most what its column needs. In column
+  0, a word that isn't first in its piece needs both the indent and the hang.
+- A column is cut if its share is less than it needs, even if spare room then makes up for that.
+- If there are several reasons to refuse, the first of these is given: the gutter, the grid, too
+  many number columns, the first decimal text column, words past the last column, a narrow page.
+- Empty pieces past the last column are ignored. A narrow page's refusal gives no width if the least
+  that would do is more than 2^60.
