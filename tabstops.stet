@@ -7,7 +7,7 @@ must only panic explicitly
 
 import unicode
 
-part ruler, entry, rows, choices, layout, leaders, rules, needs, fitting
+part ruler, entry, rows, choices, layout, leaders, rules, needs, shares, fitting
 
 // A width, or a distance from the left margin, in any unit that's fine enough to count in whole
 // numbers, such as a terminal's cells or thousandths of a point. The limit leaves room to add a few
