@@ -85,13 +85,16 @@ pub fn Ruler.set(self, entry: Entry) -> Layout fails NoStop {
   claim never panics
   claim terminates
 
-  for index, piece in entry.pieces {
-    if index > @stops.size and not piece.is_empty() { fail NoStop { piece: index } }
-  }
+  if entry.piece_past(@stops.size) is some(piece) { fail NoStop { piece } }
 
   spans = @spans(entry)
   leaders = @leaders(spans, entry.indent)
   Layout { spans, leaders }
+}
+
+// Returns the index of the first piece that has words and comes after more than this many tabs.
+fn Entry.piece_past(self, tabs: Size) -> Size? {
+  if tabs < @pieces.size { @piece_after(tabs) } else { none }
 }
 
 fn Ruler.spans(self, entry: Entry) -> List<Span> {

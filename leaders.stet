@@ -6,6 +6,8 @@ part of tabstops
 // fewer than `min_dots` is left blank, since a lone dot reads as a period or a decimal point.
 pub data Grid { pitch: Length, dot_width: Length, min_dots: Size = 2 }
 
+fn Grid.holds_dot(self) -> Bool { 0 < @dot_width <= @pitch }
+
 // A run of `count` dots. The first one's left edge is at `x`, and the rest follow every `pitch`.
 pub data Dots { line: Size, x: Length, count: Int, pitch: Length }
 

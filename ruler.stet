@@ -62,7 +62,7 @@ pub fn Ruler.new(
   }
 
   if number_zone > width { fail :zone_wider_than_page }
-  if grid.dot_width == 0 or grid.dot_width > grid.pitch { fail :bad_dot_width }
+  if not grid.holds_dot() { fail :bad_dot_width }
   for index, stop in stops {
     if stop.at > width { fail :stop_past_margin(index) }
     if index > 0 and stop.at <= stops[index - 1].at { fail :stop_out_of_order(index) }

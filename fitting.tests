@@ -1,0 +1,196 @@
+import ./monospace
+
+const contents: List<Column> = [Column {}, Column { align: :right, has_leader: true }]
+
+const prices: List<Column> = [
+  Column { align: :decimal, has_leader: true },
+  Column { align: :decimal },
+]
+
+fn entries_of(lines: [Str]) -> List<Entry> { lines.map(line => monospace.entry(line)) }
+
+fn fit(entries: [Entry], width: Length, columns: [Column], numbers: Size) -> Fitted {
+  Ruler.fit(entries, width, columns, numbers, gutter: 2, gap: 1, monospace.spaced_dots, hang: 2)
+}
+
+// Where the stops are, how wide the zone is, and which columns were cut.
+fn Fitted.summary(self) -> Text {
+  "stops {@ruler.stops.map(stop => stop.at)}, zone {@ruler.number_zone}, cut {@cut_columns}"
+}
+
+fn Fitted.picture(self, entries: [Entry]) -> Text {
+  entries.flat_map(entry => monospace.lines(@ruler, entry)).join("\n")
+}
+
+fn Fitted.misfits(self, entries: [Entry]) -> List<Span> {
+  entries.flat_map(entry => @ruler.set(entry).spans).filter(span => span.fit is not :aligned)
+}
+
+test "a heading runs on, and a long title is cut" {
+  entries = [
+    monospace.entry("Part One: The Compositor's Tools\t\t1"),
+    monospace.entry("9\tThe stick\t4"),
+    monospace.entry("12.10\tQuads and spaces\t17", indent: 2),
+    monospace.entry("Appendix A\tTables of weights and measures\t214"),
+  ]
+
+  fitted = fit(entries, width: 44, contents, numbers: 1)
+  expect fitted.summary() == "stops [12, 44], zone 5, cut [1]"
+  expect fitted.misfits(entries).is_empty()
+  expect fitted.picture(entries) == """
+    Part One: The Compositor's Tools  . . . .  1
+    9           The stick . . . . . . . . . .  4
+      12.10     Quads and spaces  . . . . . . 17
+    Appendix A  Tables of weights and
+                  measures  . . . . . . . .  214
+    """
+}
+
+test "columns of prices get what they need, or else the page is refused" {
+  entries = entries_of(["Tea\t2.50\t9", "Caviar\t1,250.00\t12,500.00", "Oysters\t\t3.50 each"])
+  fitted = fit(entries, width: 44, prices, numbers: 2)
+  expect fitted.summary() == "stops [25, 36], zone 26, cut []"
+  expect fitted.misfits(entries).is_empty()
+  expect fitted.picture(entries) == """
+    Tea . . . . . . . . . . 2.50       9
+    Caviar  . . . . . . 1,250.00  12,500.00
+    Oysters                            3.50 each
+    """
+
+  expect fit(entries, width: 26, prices, numbers: 2) fails :page_too_narrow(some(27))
+  expect fit(entries, width: 27, prices, numbers: 2).summary() == "stops [8, 19], zone 26, cut [0]"
+}
+
+test "spare room goes in front of a leader" {
+  entries = entries_of(["Hamlet\tJo Li", "Ophelia\tAnna Lindqvist"])
+  fitted = fit(entries, width: 40, [Column { has_leader: true }], numbers: 0)
+  expect fitted.summary() == "stops [26], zone 0, cut []"
+  expect fitted.misfits(entries).is_empty()
+  expect fitted.picture(entries) == """
+    Hamlet  . . . . . . . . . Jo Li
+    Ophelia . . . . . . . . . Anna Lindqvist
+    """
+}
+
+test "with no leader, spare room widens the last text column" {
+  entries = entries_of(["Act I\tElsinore\tNight", "Act IV\tA plain\tDay"])
+  columns = [Column { align: :center }, Column { align: :right }]
+  fitted = fit(entries, width: 40, columns, numbers: 0)
+  expect fitted.summary() == "stops [12, 40], zone 0, cut []"
+  expect fitted.misfits(entries).is_empty()
+  expect fitted.picture(entries) == """
+    Act I   Elsinore                   Night
+    Act IV   A plain                     Day
+    """
+}
+
+test "two columns are cut to one width, and what's left over is spare" {
+  entries = entries_of([
+    "19:30\tSongs of a Wayfarer, for ten players\tThe Northern Chamber Ensemble\t17",
+    "20:15\tSyrinx\tA. Okafor\t3",
+  ])
+
+  fitted = fit(entries, width: 60, [Column {}] + contents, numbers: 1)
+  expect fitted.summary() == "stops [7, 32, 60], zone 4, cut [1, 2]"
+  expect fitted.misfits(entries).is_empty()
+  expect fitted.picture(entries) == """
+    19:30  Songs of a Wayfarer, for
+             ten players            The Northern Chamber
+                                      Ensemble  . . . . . . . 17
+    20:15  Syrinx                   A. Okafor . . . . . . . .  3
+    """
+}
+
+test "a column keeps room for its longest word" {
+  entries = entries_of(["Air on the G string\tDas Rundfunkorchester\t5", "Bolero\tStrings\t15"])
+  fitted = fit(entries, width: 36, contents, numbers: 1)
+  expect fitted.summary() == "stops [13, 36], zone 4, cut [0, 1]"
+  expect fitted.misfits(entries).is_empty()
+  expect fitted.picture(entries) == """
+    Air on the G
+      string     Das
+                   Rundfunkorchester   5
+    Bolero       Strings  . . . . . . 15
+    """
+}
+
+test "a word that the page has no room for doesn't crush the other columns" {
+  entries = entries_of(["Note 1\tSee example.org/tabs/and/leaders\t5", "Note 2\tIbid.\t15"])
+  fitted = fit(entries, width: 36, contents, numbers: 1)
+  expect fitted.summary() == "stops [8, 36], zone 4, cut [1]"
+  expect fitted.misfits(entries).map(span => (span.from, span.x, span.fit)) == [(1, 4, Fit.shifted)]
+  expect fitted.picture(entries) == """
+    Note 1  See
+        example.org/tabs/and/leaders   5
+    Note 2  Ibid. . . . . . . . . . . 15
+    """
+}
+
+test "a list with no entries has a ruler" {
+  expect fit([], width: 44, contents, numbers: 1).summary() == "stops [3, 44], zone 3, cut []"
+}
+
+test "words past the last column are refused, and empty pieces there aren't" {
+  entries = entries_of(["1\tTools\t4", "2\tType\t9\t12"])
+  expect fit(entries, width: 44, contents, numbers: 1) fails :no_column(1, 3)
+
+  later = entries_of(["1\tTools\t4\t\t", "2\t\t\t\t5\t6", "3\t\t\t7"])
+  expect fit(later, width: 44, contents, numbers: 1) fails :no_column(1, 4)
+  expect fit(later[..1], width: 44, contents, numbers: 1).cut_columns.is_empty()
+}
+
+test "settings that make no sense are refused" {
+  grid = monospace.spaced_dots
+  expect Ruler.fit([], 44, contents, 1, gutter: 0, gap: 0, grid) fails :gutter_too_small
+  expect Ruler.fit([], 44, contents, 1, gutter: 2, gap: 3, grid) fails :gutter_too_small
+  expect Ruler.fit([], 44, contents, 1, gutter: 3, gap: 3, grid).ruler.number_zone == 4
+
+  bad_grid = Grid { pitch: 2, dot_width: each(0, 3) }
+  expect Ruler.fit([], 44, contents, 1, gutter: 2, gap: 1, bad_grid) fails :bad_dot_width
+  expect fit([], width: 44, contents, numbers: 3) fails :too_many_number_columns
+  expect fit([], width: 44, prices, numbers: each(0, 1)) fails :decimal_text_column(1)
+}
+
+test "each refusal to fit says what's wrong" {
+  expect "{FitError.gutter_too_small}" == "the gutter has to be at least 1, and at least the gap"
+  expect "{FitError.bad_dot_width}" == "a dot's width has to be between 1 and the grid's pitch"
+  expect "{FitError.too_many_number_columns}" == "there are more number columns than tabs"
+  expect "{FitError.decimal_text_column(2)}" == "column 2 holds text, so it can't be decimal"
+  expect "{FitError.no_column(1, 3)}" == "piece 3 of entry 1 is past the last column"
+  expect "{FitError.page_too_narrow(27)}" == "the page is too narrow, and needs a width of 27"
+  expect "{FitError.page_too_narrow(none)}" == "the page is too narrow, and no width would do"
+}
+
+const longest: Length = 1 << 60
+
+fn long_piece(width: Length, count: Size) -> Piece {
+  Piece { words: List.filled(count, Word { width, space_before: longest }) }
+}
+
+test "text of any length is cut" {
+  entry = Entry { pieces: [long_piece(longest, 20), long_piece(longest, 20)], indent: longest }
+  fitted = fit([entry], longest, contents, numbers: 1)
+  expect fitted.summary() == "stops [{longest / 2 - 1}, {longest}], zone 3, cut [0, 1]"
+}
+
+test "a least width is given just when some page is that wide" {
+  number = Entry { pieces: [Piece { words: [] }, long_piece(longest - 3, 1)] }
+  expect fit([number], 44, prices[..1], numbers: 1) fails :page_too_narrow(some(longest))
+  expect fit([number], longest, prices[..1], numbers: 1).ruler.number_zone == longest - 1
+
+  for piece in [long_piece(longest - 2, 1), long_piece(longest, 1), long_piece(longest, 20)] {
+    entry = Entry { pieces: [Piece { words: [] }, piece] }
+    expect fit([entry], longest, prices[..1], numbers: 1) fails :page_too_narrow(none)
+  }
+
+  many = List.filled(20, Column {})
+  expect Ruler.fit(
+    [],
+    longest,
+    many,
+    each(0, 20),
+    gutter: longest,
+    gap: 0,
+    monospace.spaced_dots,
+  ) fails :page_too_narrow(none)
+}
