@@ -1,6 +1,7 @@
-// Prints a table of contents, a price list and a concert program.
+// Prints a table of contents, a price list and a concert program. The first has rulers that were
+// made by hand, and the others are fitted.
 
-import tabstops { Ruler, Stop }
+import tabstops { Column, Ruler, Stop }
 import ../monospace
 
 const width = 52
@@ -26,27 +27,36 @@ fn print_contents() {
   print(chapter, "3\tA Specimen of the Types Cast in This Foundry\t240-312")
 }
 
-// The zone covers both columns of prices.
 fn print_prices() {
-  glass = Stop { at: 40, align: :decimal, has_leader: true }
-  ruler = ruler_with([glass, Stop { at: 49, align: :decimal, has_leader: true }], number_zone: 15)
+  price = Column { align: :decimal, has_leader: true }
 
   Console.print("\nWINE, BY THE GLASS AND THE BOTTLE")
-  print(ruler, "House red\t6.50\t24")
-  print(ruler, "Grüner Veltliner from the terraces above Dürnstein\t11.25\t48.50")
-  print(ruler, "Pétrus 1990\t\t4,200")
-  print(ruler, "Niederhäuser-Hermannshöhle-Eiswein-Gold\t38\t190")
+  print_fitted([price, price], number_columns: 2, [
+    "House red\t6.50\t24",
+    "Grüner Veltliner from the terraces above Dürnstein\t11.25\t48.50",
+    "Pétrus 1990\t\t4,200",
+    "Niederhäuser-Hermannshöhle-Eiswein-Gold\t38\t190",
+  ])
 }
 
-// The stop at 36 is a spare, for a performer whose own stop is covered.
 fn print_program() {
-  minutes = Stop { at: width, align: :right, has_leader: true }
-  ruler = ruler_with([Stop { at: 7 }, Stop { at: 30 }, Stop { at: 36 }, minutes], number_zone: 5)
+  minutes = Column { align: :right, has_leader: true }
 
   Console.print("\nPROGRAM")
-  print(ruler, "19:30\tSyrinx\tA. Okafor\t\t3′")
-  print(ruler, "19:35\tSongs of a Wayfarer, arranged for ten players\tThe Ensemble\t\t17′")
-  print(ruler, "20:15\tPictures at an Exhibition\tM. Ito\t\t33′")
+  print_fitted([Column {}, Column {}, minutes], number_columns: 1, [
+    "19:30\tSyrinx\tA. Okafor\t3′",
+    "19:35\tSongs of a Wayfarer, arranged for ten players\tThe Ensemble\t17′",
+    "20:15\tPictures at an Exhibition\tM. Ito\t33′",
+  ])
+}
+
+fn print_fitted(columns: [Column], number_columns: Size, texts: [Str]) {
+  entries = texts.map(text => monospace.entry(text))
+  grid = monospace.spaced_dots
+  fitted = Ruler.fit(entries, width, columns, number_columns, gutter: 2, gap: 1, grid, hang: 2)
+  for entry in entries {
+    for line in monospace.lines(fitted.ruler, entry) { Console.print(line) }
+  }
 }
 
 fn ruler_with(take stops: List<Stop>, number_zone: Size) -> Ruler {

@@ -16,17 +16,17 @@ test "the demo prints its three lists" {
          Foundry  . . . . . . . . . . . . . . .  240-312
 
     WINE, BY THE GLASS AND THE BOTTLE
-    House red . . . . . . . . . . . . . .  6.50    24
+    House red . . . . . . . . . . . . . . 6.50     24
     Grüner Veltliner from the terraces
-      above Dürnstein . . . . . . . . . . 11.25    48.50
+      above Dürnstein . . . . . . . . .  11.25     48.50
     Pétrus 1990 . . . . . . . . . . . . . . . . 4,200
     Niederhäuser-Hermannshöhle-Eiswein-Gold
-      . . . . . . . . . . . . . . . . . . 38  . . 190
+      . . . . . . . . . . . . . . . . .  38 . . . 190
 
     PROGRAM
-    19:30  Syrinx                 A. Okafor . . . . . 3′
-    19:35  Songs of a Wayfarer, arranged for ten
-             players              The Ensemble  . .  17′
-    20:15  Pictures at an Exhibition    M. Ito  . .  33′
+    19:30  Syrinx                      A. Okafor  . . 3′
+    19:35  Songs of a Wayfarer,
+             arranged for ten players  The Ensemble  17′
+    20:15  Pictures at an Exhibition   M. Ito . . .  33′
     """
 }
