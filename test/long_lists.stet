@@ -1,0 +1,44 @@
+// Fits lists that are long in each direction. Work that grew with the square of the entries, the
+// columns or the words wouldn't finish.
+
+import tabstops { Column, Entry, Fitted, Length, Piece, Ruler, Word }
+import ../monospace
+
+const count = 1_000_000
+
+fn main() {
+  fit_many_entries()
+  fit_many_columns()
+  fit_many_words()
+}
+
+fn fit_many_entries() {
+  entries =
+    List.filled_by(count, n => Entry { pieces: [piece(n % 7), piece(n % 50), piece(n % 9)] })
+  fitted = fit(entries, width: 80, [Column {}, Column { align: :right }], number_columns: 1)
+  check(fitted.ruler.stops.map(stop => stop.at) == [8, 80] and fitted.ruler.number_zone == 10)
+  check(entries.all(entry => fitted.ruler.set(entry).line_count() == 1))
+}
+
+// One entry fills every column, and each is cut. The rest are short headings.
+fn fit_many_columns() {
+  entries = List.filled(count, Entry { pieces: [piece(3)] })
+    + [Entry { pieces: List.filled(count, piece(1 << 50)) }]
+  fitted = fit(entries, width: 1 << 60, List.filled(count - 1, Column {}), number_columns: 0)
+  check(fitted.cut_columns.size == count)
+  check(fitted.ruler.stops[0].at == ((1 << 60) + 2) / count)
+}
+
+fn fit_many_words() {
+  words = List.filled(5 * count, Word { width: 1 << 60, space_before: 1 << 60 })
+  fitted = fit([Entry { pieces: [Piece { words }] }], width: 1 << 60, [], number_columns: 0)
+  check(fitted.cut_columns == [0])
+}
+
+fn piece(width: Length) -> Piece { Piece { words: [Word { width }] } }
+
+fn fit(entries: [Entry], width: Length, columns: [Column], number_columns: Size) -> Fitted {
+  Ruler.fit(entries, width, columns, number_columns, gutter: 2, gap: 1, monospace.spaced_dots)
+}
+
+fn check(is_right: Bool) { require is_right }
