@@ -34,6 +34,8 @@ fn Ruler.choose_rows(self, entry: Entry, index: Size, stop: Stop) -> List<Row> {
 
 // Returns the index of the next piece that has any words.
 fn Entry.piece_after(self, index: Size) -> Size? {
+  require index < @pieces.size
+
   index + 1 + try @pieces[index + 1..].find_where(piece => not piece.is_empty())
 }
 

@@ -5,9 +5,12 @@ part of tabstops
 // A length that no page need hold, such as that of a piece of many long words on one line.
 type Extent = i128 where 0 <= it <= 1 << 120
 
+// A word's width, with an indent and a hang.
+type WordNeed = Int where 0 <= it <= 3 << 60
+
 // The widest parts of a column's pieces before a point and from it on, and the most that any one
 // word needs. Outside a decimal column, all of a piece is before the point.
-data Need { before: Extent = 0, after: Extent = 0, word: Extent = 0 }
+data Need { before: Extent = 0, after: Extent = 0, word: WordNeed = 0 }
 
 fn Need.width(self) -> i128 { max(@before + @after, 1) }
 
@@ -15,9 +18,22 @@ fn Need.floor(self) -> i128 { min(max(@word, 1), @width()) }
 
 // Returns a need for each column. These include column 0, and the first `texts` of them hold text.
 fn needs_of(entries: [Entry], columns: [Column], texts: Size, hang: Length) -> List<Need> {
+  proved require align_of(0, columns) is :left
+  proved require every entry in entries { has_columns(entry, columns) }
+  claim result.size == columns.size
+  claim every n, need in result { is_need_of(need, entries, n, columns, texts) }
+
   var needs = List.filled(columns.size, Need {})
-  for entry in entries {
+  for done, entry in entries {
+    invariant needs.size == columns.size
+    invariant every n, need in needs { is_need_of(need, entries[..done], n, columns, texts) }
+
     for index, piece in entry.pieces {
+      invariant needs.size == columns.size
+      invariant every n, need in needs {
+        is_need_of(need, entries[..if n < index { done + 1 } else { done }], n, columns, texts)
+      }
+
       if piece.is_empty() or entry.is_heading(index, columns[index].align, texts) { continue }
 
       indent = if index == 0 { entry.indent } else { 0 }
@@ -38,22 +54,32 @@ fn Need.widened(self, other: Need) -> Need {
 
 // A heading can run on through the text columns after its own, because they're empty.
 fn Entry.is_heading(self, index: Size, align: Align, texts: Size) -> Bool {
+  require index < @pieces.size
+  claim result == (align is :left and index + 1 < texts and are_empty(index + 1, texts, self))
+
   align is :left and index + 1 < texts and (@piece_after(index) else texts) >= texts
 }
 
 fn Piece.need(self, align: Align, indent: Length, hang: Length) -> Need {
   require not @is_empty()
+  proved require indent == 0 or align is not :decimal
+  claim result.before == indent + part_before(self, align)
+  claim result.after == part_after(self, align)
 
   later_indent = indent + if align is :left { hang } else { 0 }
-  var width = i128(indent + @words[0].width), word = width
-  for at in 1..@words.size {
-    width += @words[at].space_before + @words[at].width
-    word = max(word, later_indent + @words[at].width)
-  }
-
+  var word = indent + @words[0].width
+  for later in @words[1..] { word = max(word, later_indent + later.width) }
   if align is :decimal and @point is some(point) {
-    Need { before: point, after: max(width - point, 0), word }
+    Need { before: point, after: max(@width() - point, 0), word }
   } else {
-    Need { before: width, word }
+    Need { before: indent + @width(), word }
   }
+}
+
+// How wide a piece is on one line.
+fn Piece.width(self) -> Extent {
+  require not @is_empty()
+  claim result == width_of(@words) and result < 1 << 118
+
+  @words[1..].sum(word => i128(word.space_before + word.width)) + @words[0].width
 }

@@ -1,5 +1,5 @@
 // Each pair is a column's need and its floor.
-fn shares(columns: [(Extent, Extent)], room: Length) -> List<Length> {
+fn shares(columns: [(Extent, WordNeed)], room: Length) -> List<Length> {
   shares_of(columns.map(((before, word)) => Need { before, word }), room)
 }
 

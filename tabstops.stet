@@ -7,7 +7,18 @@ must only panic explicitly
 
 import unicode
 
-part ruler, entry, rows, choices, layout, leaders, rules, needs, shares, fitting
+part ruler
+part entry
+part rows
+part choices
+part layout
+part leaders
+part rules
+part needs
+part shares
+part fitting
+part fitting_rules
+part proofs/bands
 
 // A width, or a distance from the left margin, in any unit that's fine enough to count in whole
 // numbers, such as a terminal's cells or thousandths of a point. The limit leaves room to add a few

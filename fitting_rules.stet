@@ -1,0 +1,123 @@
+// The terms that the claims about fitting are written in. They share no code with the fitting.
+// `columns` includes column 0 here, and the first `texts` of them hold text.
+
+part of tabstops
+
+spec fn align_of(n: Int, columns: [Column]) -> Align { columns.get(n)?.align else :left }
+
+spec fn is_heading(entry: Entry, n: Int, columns: [Column], texts: Int) -> Bool {
+  has_words(entry, n)
+    and align_of(n, columns) is :left
+    and n < texts - 1
+    and every later in n + 1..texts { not has_words(entry, later) }
+}
+
+spec fn is_counted(entry: Entry, n: Int, columns: [Column], texts: Int) -> Bool {
+  has_words(entry, n) and not is_heading(entry, n, columns, texts)
+}
+
+// Only a decimal column's pieces have a point that matters.
+spec fn part_before(piece: Piece, align: Align) -> Int {
+  if align is :decimal and piece.point is some(point) { point } else { width_of(piece.words) }
+}
+
+// The widest part before a point in column n, with the indent in column 0.
+spec fn widest_before(entries: [Entry], n: Int, columns: [Column], texts: Int) -> Int {
+  claim result >= 0
+  claim every entry in entries {
+    if is_counted(entry, n, columns, texts) {
+      indent_at(entry, n) + part_before(entry.pieces[n], align_of(n, columns)) <= result
+    }
+  }
+
+  entry = entries.last() else return 0
+  widest = widest_before(entries[..entries.size - 1], n, columns, texts)
+  if not is_counted(entry, n, columns, texts) { return widest }
+  max(widest, indent_at(entry, n) + part_before(entry.pieces[n], align_of(n, columns)))
+}
+
+spec fn indent_at(entry: Entry, n: Int) -> Int {
+  if n == 0 { entry.indent } else { 0 }
+}
+
+spec fn part_after(piece: Piece, align: Align) -> Int {
+  max(width_of(piece.words) - part_before(piece, align), 0)
+}
+
+// The widest part from a point on in column n.
+spec fn widest_after(entries: [Entry], n: Int, columns: [Column], texts: Int) -> Int {
+  claim result >= 0
+  claim every entry in entries {
+    if is_counted(entry, n, columns, texts) {
+      part_after(entry.pieces[n], align_of(n, columns)) <= result
+    }
+  }
+
+  entry = entries.last() else return 0
+  widest = widest_after(entries[..entries.size - 1], n, columns, texts)
+  if not is_counted(entry, n, columns, texts) { return widest }
+  max(widest, part_after(entry.pieces[n], align_of(n, columns)))
+}
+
+// A need was measured from just these entries.
+spec fn is_need_of(need: Need, entries: [Entry], n: Int, columns: [Column], texts: Int) -> Bool {
+  need.before == widest_before(entries, n, columns, texts)
+    and need.after == widest_after(entries, n, columns, texts)
+}
+
+spec fn has_columns(entry: Entry, columns: [Column]) -> Bool {
+  every n, piece in entry.pieces { piece.words.size == 0 or n < columns.size }
+}
+
+spec fn need_of(entries: [Entry], n: Int, columns: [Column], texts: Int) -> Int {
+  max(widest_before(entries, n, columns, texts) + widest_after(entries, n, columns, texts), 1)
+}
+
+// What the columns `from..to` need together.
+spec fn total_need(entries: [Entry], from: Int, to: Int, columns: [Column], texts: Int) -> Int {
+  range_list(from, to).sum(n => need_of(entries, n, columns, texts))
+}
+
+// Nothing but a narrow page could stop this list from being fitted.
+spec fn makes_sense(
+  entries: [Entry],
+  columns: [Column],
+  texts: Int,
+  gutter: Int,
+  gap: Int,
+  grid: Grid,
+) -> Bool {
+  gutter >= max(gap, 1)
+    and 0 < grid.dot_width <= grid.pitch
+    and texts >= 1
+    and every n in 0..texts { align_of(n, columns) is not :decimal }
+    and every entry in entries { has_columns(entry, columns) }
+}
+
+// The ruler has one stop for each column after column 0, with its alignment and its leader.
+spec fn are_stops_for(stops: [Stop], columns: [Column]) -> Bool {
+  stops.size == columns.size - 1 and every tab, stop in stops {
+    stop.align == columns[tab + 1].align and stop.has_leader == columns[tab + 1].has_leader
+  }
+}
+
+// Each number has a stop for numbers, and there it's in the zone and clear of the later numbers.
+spec fn numbers_fit(entry: Entry, ruler: Ruler, texts: Int) -> Bool {
+  every j, piece in entry.pieces {
+    stop = own_stop_of(j, entry, ruler)
+    if j >= texts and piece.words.size > 0 {
+      not is_text_stop(stop, ruler)
+        and place_of(piece, stop) >= ruler.width - ruler.number_zone
+        and is_inside(piece, stop, ruler.width)
+        and every i in 0..j {
+          earlier = entry.pieces[i]
+          end = place_of(earlier, own_stop_of(i, entry, ruler)) + width_of(earlier.words)
+          i < texts or earlier.words.size == 0 or end + ruler.gap <= place_of(piece, stop)
+        }
+    }
+  }
+}
+
+spec fn has_heading(entry: Entry, columns: [Column], texts: Int) -> Bool {
+  any n in 0..texts { is_heading(entry, n, columns, texts) }
+}
