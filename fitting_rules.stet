@@ -121,3 +121,22 @@ spec fn numbers_fit(entry: Entry, ruler: Ruler, texts: Int) -> Bool {
 spec fn has_heading(entry: Entry, columns: [Column], texts: Int) -> Bool {
   any n in 0..texts { is_heading(entry, n, columns, texts) }
 }
+
+// A span is a whole piece, aligned at its own stop, and inside the zone.
+spec fn is_in_zone(span: Span, entry: Entry, ruler: Ruler) -> Bool {
+  has_words(entry, span.piece)
+    and span.stop == own_stop_of(span.piece, entry, ruler)
+    and is_whole_at(row_of(span), entry.pieces[span.piece], span.stop)
+    and ruler.width - ruler.number_zone <= span.x
+    and span.x + span.width <= ruler.width
+}
+
+// Every number is in its place, and on the same line as the others.
+spec fn numbers_line_up(spans: [Span], entry: Entry, ruler: Ruler, texts: Int) -> Bool {
+  every j, span in spans {
+    if span.piece >= texts {
+      is_in_zone(span, entry, ruler)
+        and every i in 0..j { spans[i].piece < texts or spans[i].line == span.line }
+    }
+  }
+}

@@ -18,7 +18,9 @@ part needs
 part shares
 part fitting
 part fitting_rules
+part promises
 part proofs/bands
+part proofs/numbers
 
 // A width, or a distance from the left margin, in any unit that's fine enough to count in whole
 // numbers, such as a terminal's cells or thousandths of a point. The limit leaves room to add a few

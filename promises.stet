@@ -1,0 +1,35 @@
+// What happens when a list is set with the ruler that was fitted to it.
+
+part of tabstops
+
+pub proof fn fitted_list_lines_up(
+  entries: [Entry],
+  entry: Entry,
+  width: Length,
+  columns: [Column],
+  number_columns: Size,
+  gutter: Length,
+  gap: Length,
+  grid: Grid,
+  hang: Length,
+) {
+  require entries.has(entry)
+
+  spec texts = columns.size + 1 - number_columns
+
+  claim if Ruler.fit(
+    entries, width, columns, number_columns, gutter, gap, grid, hang,
+  ) returns fitted {
+    numbers_line_up(fitted.ruler.set(entry).spans, entry, fitted.ruler, texts)
+  }
+
+  claim if Ruler.fit(
+    entries, width, columns, number_columns, gutter, gap, grid, hang,
+  ) returns fitted {
+    layout = fitted.ruler.set(entry)
+    if fitted.cut_columns.is_empty() and not has_heading(entry, [Column {}] + columns, texts) {
+      layout.line_count() == 1
+        and every span in layout.spans { is_undisturbed(span, entry, fitted.ruler) }
+    }
+  }
+}

@@ -1,0 +1,54 @@
+// Why numbers that fit at their stops are set there, on one line.
+
+part of tabstops
+
+proof fn numbers_stay(spans: [Span], entry: Entry, ruler: Ruler, texts: Int) {
+  about numbers_line_up(spans, entry, ruler, texts)
+
+  require texts > 0 and numbers_fit(entry, ruler, texts) and waste_no_line(spans, ruler.gap)
+  require hold_entry(spans, entry, position(entry, entry.pieces.size, 0))
+  require every span in spans {
+    is_in_place(span, entry, ruler) and keeps_column(span, entry, ruler)
+  }
+
+  claim numbers_line_up(spans, entry, ruler, texts)
+
+  prove every span in spans { span.piece < texts or is_in_zone(span, entry, ruler) }
+  prove every i in 1..spans.size {
+    if spans[i - 1].piece >= texts { spans[i].piece > spans[i - 1].piece }
+  } by {
+    later_piece(entry, spans[i - 1].piece, spans[i].piece, spans[i].from)
+  }
+
+  prove every i in 1..spans.size {
+    if spans[i - 1].piece >= texts {
+      spans[i].piece >= texts and spans[i].line == spans[i - 1].line
+    }
+  }
+
+  line_is_kept(spans, texts)
+}
+
+// The word that follows all of one piece is in a later piece.
+proof fn later_piece(entry: Entry, done: Int, piece: Int, word: Int) {
+  claim if has_words(entry, done)
+      and has_words(entry, piece)
+      and word < entry.pieces[piece].words.size
+      and position(entry, piece, word) == position(entry, done, entry.pieces[done].words.size) {
+    piece > done
+  }
+}
+
+proof fn line_is_kept(spans: [Span], texts: Int) {
+  require every i in 1..spans.size {
+    if spans[i - 1].piece >= texts {
+      spans[i].piece >= texts and spans[i].line == spans[i - 1].line
+    }
+  }
+
+  claim every j in 0..spans.size {
+    every i in 0..j {
+      if spans[i].piece >= texts { spans[j].piece >= texts and spans[j].line == spans[i].line }
+    }
+  }
+}
