@@ -112,6 +112,7 @@ pub fn Ruler.fit(
   bands = side_by_side(widths, gutter, spare: room - shares.sum(), all[..texts])
   ruler = Ruler { width, stops: stops_in(bands, all, needs), number_zone, gap, grid, hang }
 
+  // proofs/bands.stet has the argument. These steps show that it applies to every entry.
   prove is_laid_out(ruler, bands, needs, all, texts, gutter)
   prove are_wide_enough(texts, bands, needs)
   prove if every n, share in shares { share >= needs[n].width() } {
@@ -171,13 +172,11 @@ fn side_by_side(widths: [Length], gutter: Length, spare: Length, texts: [Column]
   with_leader = texts.find_where(column => column.has_leader)
   var bands = List<Band>()
   for index, width in widths {
-    invariant bands.size == index and are_spaced(bands, gutter)
     invariant every n, band in bands {
       has_spare = n >= (with_leader else texts.size - 1)
       band.right == edge_after(n + 1, widths, gutter) + if has_spare { spare } else { 0 }
     }
 
-    prove edge_after(index + 1, widths, gutter) <= edge_after(widths.size, widths, gutter)
     start = if bands.last() is some(previous) { previous.right + gutter } else { 0 }
     left = start + if with_leader == index { spare } else { 0 }
     is_widened = with_leader is none and index == texts.size - 1

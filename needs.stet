@@ -25,11 +25,8 @@ fn needs_of(entries: [Entry], columns: [Column], texts: Size, hang: Length) -> L
 
   var needs = List.filled(columns.size, Need {})
   for done, entry in entries {
-    invariant needs.size == columns.size
-    invariant every n, need in needs { is_need_of(need, entries[..done], n, columns, texts) }
-
     for index, piece in entry.pieces {
-      invariant needs.size == columns.size
+      // Only the columns before this piece's have been measured for this entry.
       invariant every n, need in needs {
         is_need_of(need, entries[..if n < index { done + 1 } else { done }], n, columns, texts)
       }

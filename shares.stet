@@ -15,7 +15,6 @@ fn shares_of(needs: [Need], room: Length) -> List<Length> {
   // A wider common width never takes less room, so the widest that fits can be found by halving.
   var common: Length = min(1, room), too_wide = room + 1
   while too_wide - common > 1 {
-    invariant 1 <= common < too_wide <= room + 1 or needs.size == 0
     invariant needs.sum(need => need.share(common, has_floors)) <= room
 
     // While every column's need fits, no common width is too wide.

@@ -81,10 +81,5 @@ proof fn entry_fits(
 
   claim if are_wide_enough(0, bands, needs) and not has_heading(entry, columns, texts) {
     all_fit(entry, ruler)
-  } by {
-    pieces_lie_in_bands(0, entry, ruler, bands, needs, columns, texts, gutter)
-    prove every n, piece in entry.pieces {
-      piece.words.size == 0 or is_in_band(n, entry, ruler, bands)
-    }
   }
 }

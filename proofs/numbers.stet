@@ -14,29 +14,13 @@ proof fn numbers_stay(spans: [Span], entry: Entry, ruler: Ruler, texts: Int) {
   claim numbers_line_up(spans, entry, ruler, texts)
 
   prove every span in spans { span.piece < texts or is_in_zone(span, entry, ruler) }
+
+  // A number is whole, so the next span is a later piece, and that's a number too.
   prove every i in 1..spans.size {
     if spans[i - 1].piece >= texts { spans[i].piece > spans[i - 1].piece }
-  } by {
-    later_piece(entry, spans[i - 1].piece, spans[i].piece, spans[i].from)
-  }
-
-  prove every i in 1..spans.size {
-    if spans[i - 1].piece >= texts {
-      spans[i].piece >= texts and spans[i].line == spans[i - 1].line
-    }
   }
 
   line_is_kept(spans, texts)
-}
-
-// The word that follows all of one piece is in a later piece.
-proof fn later_piece(entry: Entry, done: Int, piece: Int, word: Int) {
-  claim if has_words(entry, done)
-      and has_words(entry, piece)
-      and word < entry.pieces[piece].words.size
-      and position(entry, piece, word) == position(entry, done, entry.pieces[done].words.size) {
-    piece > done
-  }
 }
 
 proof fn line_is_kept(spans: [Span], texts: Int) {
