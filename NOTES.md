@@ -1,5 +1,12 @@
 # Notes
 
+## Open questions
+- Should a fitted ruler keep each piece of text in its own column? Today it doesn't, because how a
+  ruler sets an entry wasn't to change. If a column was cut, a long piece can push the next one to
+  the stop of an empty text column. At width 44, with two left columns and a right one of numbers,
+  "Songs of a Wayfarer⇥Mahler⇥⇥17" and "Syrinx⇥Claude Achille Debussy⇥The Northern Ensemble⇥3" put
+  the composer Mahler under the performers. Numbers never move.
+
 ## Rules that must always hold
 1. Pieces never overlap.
 2. Nothing crosses a margin, unless it's reported as too wide, and that's only said of a word that

@@ -1,7 +1,8 @@
 # tabstops
 A Stet package that sets lines against a ruler of left, right, centered and decimal stops, with
 dotted leaders that line up and long entries that wrap clear of their numbers. You give it measured
-pieces, and it returns where to draw them and their dots.
+pieces, and it returns where to draw them and their dots. It can also measure a list and make its
+ruler for you.
 
     1  The Compositor's Tools . . . . . . . . . . . .  1
        1.2  Of quads, spaces and leaders, and how
@@ -73,6 +74,72 @@ Preface . . . . . . . ix
 The long way round
 the world . . . . .  112
 ```
+
+## Fitting a ruler to a list
+`Ruler.fit` works out the stops and the zone, for any font or a terminal. Give it a `Column` for
+each tab, and say how many of the last ones hold numbers. The entries' first pieces make column 0,
+which is left-aligned text.
+
+```stet
+import local/tabstops { Column, Ruler }
+import local/tabstops/monospace
+
+fn main() {
+  entries = [
+    monospace.entry("Part One: The Compositor's Tools\t\t1"),
+    monospace.entry("9\tThe stick\t4"),
+    monospace.entry("12.10\tQuads and spaces\t17", indent: 2),
+    monospace.entry("Appendix A\tTables of weights and measures\t214"),
+  ]
+
+  fitted = Ruler.fit(
+    entries,
+    width: 44,
+    columns: [Column {}, Column { align: :right, has_leader: true }],
+    number_columns: 1,
+    gutter: 2,  // The room between two columns.
+    gap: 1,
+    grid: monospace.spaced_dots,
+    hang: 2,
+  )
+
+  for entry in entries {
+    for line in monospace.lines(fitted.ruler, entry) { Console.print(line) }
+  }
+
+  Console.print("cut: {fitted.cut_columns}")
+}
+```
+```text
+Part One: The Compositor's Tools  . . . .  1
+9           The stick . . . . . . . . . .  4
+  12.10     Quads and spaces  . . . . . . 17
+Appendix A  Tables of weights and
+              measures  . . . . . . . .  214
+cut: [1]
+```
+
+A column needs room for its widest piece, or if it's decimal, for its widest part on each side of
+the point. A heading, such as "Part One" above, isn't counted, since it can run on. That's a
+left-aligned piece in any text column but the last, with no words in a later text column.
+
+Number columns always get what they need, and they and their gutters make the zone. Spare room goes
+in front of the first text column with a leader, or else widens the last text column. If room is
+short, the wider text columns are cut to one width, but none below what its longest word needs,
+unless the page can't hold all of those words. NOTES.md has the exact rules.
+
+The result is an ordinary ruler, which knows stops and not columns. So if a column was cut, long
+text may use the room beside it, and **the piece after it may move to an empty text column** and be
+read as that column's. To find out, look for a span whose `stop` isn't its piece's own.
+
+| `FitError` | What's wrong |
+|-|-|
+| `:gutter_too_small` | The gutter is 0, or less than the gap. |
+| `:bad_dot_width` | The grid's dot has no width, or is wider than its pitch. |
+| `:too_many_number_columns` | There are more of them than tabs. |
+| `:decimal_text_column(column)` | Only a column of numbers can be decimal. |
+| `:no_column(entry, piece)` | These are the first words past the last column. Both count from 0. |
+| `:page_too_narrow(least_width)` | The numbers, the gutters and 1 for each text column don't fit. The width is `none` if no page would do. |
 
 ## When a number doesn't fit
 A number that doesn't fit at its stop is shifted, and not refused. **It may then stand under another
@@ -158,6 +225,17 @@ These hold for `Ruler.set`, with every ruler and entry. rules.stet has their exa
   There are no other runs, and no two overlap.
 - It fails exactly when a piece has no stop. It never panics, and it always ends.
 
+These hold for `Ruler.fit`, with every list. Their exact terms are in fitting_rules.stet and
+promises.stet.
+- When an entry of the list is set with the fitted ruler, each of its numbers is whole, in the zone
+  and aligned at its own stop, and they all share one line.
+- If no column was cut, an entry without a heading takes one line, with each piece aligned at its
+  own stop. No column is reported as cut exactly when the page holds all the needs and gutters.
+- The ruler has the given width, gap, grid and hang, and a stop for each tab with its column's
+  alignment and leader. Its zone is just what the number columns need, with their gutters.
+- It refuses in just the cases that its table gives. If all that's wrong is a narrow page, it gives
+  the least width that would do, or none if that's over 2^60. It never panics, and it always ends.
+
 `Ruler.new` refuses just the rulers that NOTES.md lists, and keeps the others as they were given.
 
 `monospace.lines` always ends, and never panics if its dot is as wide as the grid's.
@@ -170,6 +248,9 @@ They assume that memory doesn't run out, and a terminal line needs some for each
   stop is taken, and that a displaced piece follows on the same line. Whole layouts are compared
   with a slow, plain version, on 10,000 random entries, half of them in crowded columns, and on
   80,000 combinations of stops and pieces on a tiny page.
+- How a fitted ruler shares out the page: the floors, the common width, which columns are cut,
+  where spare room goes, and so exactly where each stop is. Rulers and refusals are compared with a
+  slow, plain version on 20,000 random lists.
 - How text is split and measured, and where a number's point is. Generated prices are checked to
   have their decimal mark drawn in the stop's cell. The point is also checked after any text, before
   a second number, and in ten notations.
@@ -179,7 +260,8 @@ They assume that memory doesn't run out, and a terminal line needs some for each
   U+FFFF is tried.
 - That time grows in step with the words. Where pieces look for later stops, it can grow with the
   square of the stops, which only shows with thousands of them.
-- Which piece or fault an error names, and what `Entry.text_of` returns.
+- That fitting is quick for a million entries, a million columns or five million words.
+- Which entry, piece or fault an error names, and what `Entry.text_of` returns.
 
 ## What's checked at run time
 Three mistakes by a caller panic: a length that's out of range, a span whose words aren't in the

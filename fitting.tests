@@ -126,6 +126,18 @@ test "a word that the page has no room for doesn't crush the other columns" {
     """
 }
 
+// NOTES.md asks whether this is wanted.
+test "after a cut column, a piece may take the stop of an empty one" {
+  entries = entries_of([
+    "Songs of a Wayfarer\tMahler\t\t17",
+    "Syrinx\tClaude Achille Debussy\tThe Northern Ensemble\t3",
+  ])
+
+  fitted = fit(entries, width: 44, [Column {}] + contents, numbers: 1)
+  expect fitted.summary() == "stops [14, 28, 44], zone 4, cut [0, 1, 2]"
+  expect fitted.ruler.set(entries[0]).spans.map(span => span.stop.at) == [0, 28, 44]
+}
+
 test "a list with no entries has a ruler" {
   expect fit([], width: 44, contents, numbers: 1).summary() == "stops [3, 44], zone 3, cut []"
 }
