@@ -1,11 +1,14 @@
 # Notes
 
 ## Open questions
-- Should a fitted ruler keep each piece of text in its own column? Today it doesn't, because how a
-  ruler sets an entry wasn't to change. If a column was cut, a long piece can push the next one to
-  the stop of an empty text column. At width 44, with two left columns and a right one of numbers,
-  "Songs of a Wayfarer⇥Mahler⇥⇥17" and "Syrinx⇥Claude Achille Debussy⇥The Northern Ensemble⇥3" put
-  the composer Mahler under the performers. Numbers never move.
+- When a ruler keeps its columns, what should become of a word that's wider than its column? It
+  can't both stand at its stop and end before the next piece. Today it stays at its stop and sticks
+  out, and if it's on the last line, the next piece starts a new one so that they don't overlap.
+  With left stops at 16 and 26, "Scheherazade⇥Rimsky-Korsakov⇥Strings" takes two lines. Moving the
+  word left would often save that line, but would put it under another column.
+- Should right-aligned and centered text also keep out of the columns to its left? Today it only
+  wraps for the left margin, the zone and the next piece. So if it's long, even with a fitted ruler,
+  it squeezes the piece before it, or leaves that piece no room and starts a new line.
 
 ## Rules that must always hold
 1. Pieces never overlap.
@@ -27,6 +30,9 @@
     and an entry's numbers share one line.
 14. If no column was cut, every entry in the list that has no heading takes one line, with each
     piece aligned at its own stop.
+15. When a ruler keeps its columns, every piece is set at its own stop. A fitted ruler always does.
+16. A ruler that's made by hand keeps its columns only if it's asked to. Otherwise none of the rules
+    for keeping them touches its layouts.
 
 ## Other rules
 - Text whose first word doesn't fit at its stop stays whole only if, shifted just inside the
@@ -36,8 +42,9 @@
 - A too-wide word may enter the zone, as long as it's reported. That's a word that's wider than all
   the room left of the zone, in a piece that's wider than the page. If the page can hold the piece,
   it stays whole instead, and is only reported if it's shifted.
-- Fewest lines decides between wrapping, a later stop and a new line, and a tie goes to wrapping.
-  The choice is made piece by piece, and the whole entry isn't weighed.
+- Unless a ruler keeps its columns, fewest lines decides between wrapping, a later stop and a new
+  line, and a tie goes to wrapping. The choice is made piece by piece, and the whole entry isn't
+  weighed.
 - A piece's later stop is the first spare one where it fits whole. If that's the own stop of the
   next piece that has words, or lies beyond it, that piece is displaced. It has to follow on the
   same line, at the first spare stop beyond the one just taken where it fits whole, and may displace
@@ -71,6 +78,21 @@
 - In a terminal, a word that's built by hand gets `space_before` blank cells, and its text is taken
   to be as wide as it says. So the text may hold color codes.
 - Text runs from left to right, and words are never hyphenated.
+
+### Keeping columns
+- Text is too long for the next piece if any of its lines would end less than the gap before that
+  piece's place. It then wraps, with as many words on each line as end by there, and the next piece
+  follows on the last line. This goes for shifted text that would otherwise stay whole too.
+- The next piece is the next that has words. Its place is where its first line starts, once it has
+  been wrapped itself.
+- A word that only fits its column without all of its hanging indent gives up as much as it must.
+  It has a line to itself, and is reported as shifted. Nothing else is moved for the next piece.
+- A word that still doesn't fit has a line to itself, and sticks out. The other lines wrap as usual.
+- A piece isn't wrapped for the next one if it's a number, or if its stop leaves no room before that
+  piece's place. Nor is one that stays whole because a word is wider than all the room left of the
+  zone, since wrapped text would then enter the zone (rule 3).
+- If a last line isn't clear of the next piece for one of those reasons, that piece starts a new
+  line, at its own stop (rule 1).
 
 ### Fitting a ruler
 - A column needs the width of its widest piece, with the indent in column 0, and at least 1. A
