@@ -1,4 +1,4 @@
-// What happens when a piece is too long for the one after it.
+// What happens when a piece is too long for the one after it, unless the ruler keeps its columns.
 
 part of tabstops
 

@@ -110,7 +110,8 @@ pub fn Ruler.fit(
   shares = shares_of(needs[..texts], room)
   widths = shares + needs[texts..].map(need => Length(need.width()))
   bands = side_by_side(widths, gutter, spare: room - shares.sum(), all[..texts])
-  ruler = Ruler { width, stops: stops_in(bands, all, needs), number_zone, gap, grid, hang }
+  stops = stops_in(bands, all, needs)
+  ruler = Ruler { width, stops, number_zone, gap, grid, hang, keeps_columns: false }
 
   // proofs/bands.stet has the argument. These steps show that it applies to every entry.
   prove is_laid_out(ruler, bands, needs, all, texts, gutter)

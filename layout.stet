@@ -105,6 +105,7 @@ fn Ruler.spans(self, entry: Entry) -> List<Span> {
     every span in result { is_undisturbed(span, entry, self) }
   }
 
+  in_columns = if @keeps_columns { @rows_in_columns(entry) } else { List<List<Row>>() }
   var spans = List<Span>(), moves = Deque<Move>()
   spec var last_at = -1  // Where the last stop that was taken is. An indent doesn't count.
   for index, piece in entry.pieces {
@@ -121,10 +122,21 @@ fn Ruler.spans(self, entry: Entry) -> List<Span> {
     }
 
     if piece.is_empty() { continue }
-    stop = @choose_stop(entry, index, spans.last(), edit moves)
+    stop = if @keeps_columns {
+      @own_stop(entry, index)
+    } else {
+      @choose_stop(entry, index, spans.last(), edit moves)
+    }
 
-    // A piece that has displaced the next one has no need to make room for it.
-    rows = if moves.is_empty() { @choose_rows(entry, index, stop) } else { @rows(piece, stop) }
+    rows = if @keeps_columns {
+      in_columns[index]
+    } else if moves.is_empty() {
+      @choose_rows(entry, index, stop)
+    } else {
+      // A piece that has displaced the next one has no need to make room for it.
+      @rows(piece, stop)
+    }
+
     spec var done = 0
     for at, row in rows {
       invariant done == if at == 0 { 0 } else { rows[at - 1].to }

@@ -14,6 +14,19 @@ pub fn columns(width: Length, left_stops: [Length]) -> Ruler {
   Ruler.new(width, stops, number_zone: 6, gap: 1, grid: monospace.spaced_dots, hang: 2)
 }
 
+// The same ruler, but asked to keep its columns.
+pub fn keeping(ruler: Ruler) -> Ruler {
+  Ruler.new(
+    ruler.width,
+    ruler.stops,
+    ruler.number_zone,
+    ruler.gap,
+    ruler.grid,
+    ruler.hang,
+    keeps_columns: true,
+  )
+}
+
 pub fn picture(ruler: Ruler, entries: [Str]) -> Text {
   entries.flat_map(text => monospace.lines(ruler, monospace.entry(text))).join("\n")
 }

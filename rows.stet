@@ -73,19 +73,23 @@ fn Ruler.wrapped(self, piece: Piece, stop: Stop, limit: Length) -> List<Row> {
       rows.size == 1 and from == piece.words.size
     }
 
-    hang = if from > 0 { @hang_at(stop) } else { 0 }
-    (to, width) = piece.fill(from, stop.room(limit) - hang)
-    aligned_x = stop.aligned_x(width, point: width) + hang
-    x = aligned_x.clamp(0, max(limit - width, 0))
-
-    // Only a whole piece has a decimal point to align, so these lines just end at such a stop.
-    is_aligned = x == aligned_x and stop.align is not :decimal
-    fit: Fit = if width > limit { :too_wide } else if is_aligned { :aligned } else { :shifted }
-    rows.push(Row { from, to, x, width, fit })
+    (to, width) = piece.fill(from, stop.room(limit) - @hang_at(stop, from))
+    rows.push(@placed(from, to, width, stop, limit))
     from = to
   }
 
   rows
+}
+
+// Puts one line of a wrapped piece as near to its stop as it can be, if it has to end by `limit`.
+fn Ruler.placed(self, from: Size, to: Size, width: Length, stop: Stop, limit: Length) -> Row {
+  aligned_x = stop.aligned_x(width, point: width) + @hang_at(stop, from)
+  x = aligned_x.clamp(0, max(limit - width, 0))
+
+  // Only a whole piece has a decimal point to align, so these lines just end at such a stop.
+  is_aligned = x == aligned_x and stop.align is not :decimal
+  fit: Fit = if width > limit { :too_wide } else if is_aligned { :aligned } else { :shifted }
+  Row { from, to, x, width, fit }
 }
 
 // Takes the word at `from`, and as many more as fit in `room`. Returns the index after the last of

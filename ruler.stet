@@ -17,6 +17,8 @@ pub type Ruler {
   pub readonly grid: Grid,
   // How far the later lines of a wrapped, left-aligned piece are indented from its first.
   pub readonly hang: Length,
+  // Whether long text always wraps before the next piece, even where moving that would save lines.
+  pub readonly keeps_columns: Bool,
 } where number_zone <= width and 0 < grid.dot_width <= grid.pitch
   claim are_in_order(@stops, @width)
 
@@ -47,6 +49,7 @@ pub fn Ruler.new(
   gap: Length,
   grid: Grid,
   hang: Length = 0,
+  keeps_columns: Bool = false,
 ) -> Ruler fails RulerError {
   claim succeeds
     == (number_zone <= width
@@ -59,6 +62,7 @@ pub fn Ruler.new(
       and result.gap == gap
       and result.grid == grid
       and result.hang == hang
+      and result.keeps_columns == keeps_columns
   }
 
   if number_zone > width { fail :zone_wider_than_page }
@@ -68,12 +72,13 @@ pub fn Ruler.new(
     if index > 0 and stop.at <= stops[index - 1].at { fail :stop_out_of_order(index) }
   }
 
-  Ruler { width, stops, number_zone, gap, grid, hang }
+  Ruler { width, stops, number_zone, gap, grid, hang, keeps_columns }
 }
 
 // Where the number zone begins.
 pub fn Ruler.zone_start(self) -> Length { @width - @number_zone }
 
-fn Ruler.hang_at(self, stop: Stop) -> Length {
-  if stop.align is :left { @hang } else { 0 }
+// The hanging indent of the line that starts with a piece's word `from`.
+fn Ruler.hang_at(self, stop: Stop, from: Size) -> Length {
+  if stop.align is :left and from > 0 { @hang } else { 0 }
 }

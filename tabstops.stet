@@ -11,6 +11,7 @@ part ruler
 part entry
 part rows
 part choices
+part columns
 part layout
 part leaders
 part rules

@@ -1,0 +1,159 @@
+import ./monospace
+import ./pictures { keeping, picture }
+
+const minutes = Stop { at: 40, align: :right, has_leader: true }
+
+fn by_hand(take stops: List<Stop>, number_zone: Length = 4) -> Ruler {
+  Ruler.new(width: 40, stops, number_zone, gap: 1, grid: monospace.spaced_dots, hang: 2)
+}
+
+fn program() -> Ruler { by_hand([Stop { at: 16 }, Stop { at: 26 }, minutes]) }
+
+// Draws entries with the ruler's columns kept, and then lists each span that isn't aligned.
+fn kept(ruler: Ruler, texts: [Str]) -> Text {
+  var drawn = picture(keeping(ruler), texts)
+  for entry in texts.map(text => monospace.entry(text)) {
+    for span in keeping(ruler).set(entry).spans {
+      if span.fit is not :aligned { drawn.add("\n{span.fit.name}: {entry.text_of(span)}") }
+    }
+  }
+
+  drawn
+}
+
+test "a ruler only keeps its columns if it's asked to" {
+  text = "Pictures at an Exhibition\tM. Ito\t\t33"
+  expect picture(program(), [text]) == "Pictures at an Exhibition M. Ito  . . 33"
+  expect kept(program(), [text]) == """
+    Pictures at an
+      Exhibition    M. Ito  . . . . . . . 33
+    """
+}
+
+test "text wraps as soon as it's less than the gap from the next piece" {
+  expect kept(program(), ["The Lark Rising\tStrings\t\t15", "Four Last Dances\tStrings\t\t24"])
+    == """
+      The Lark Rising Strings . . . . . . . 15
+      Four Last
+        Dances        Strings . . . . . . . 24
+      """
+}
+
+test "text runs on through an empty column" {
+  expect kept(program(), [
+    "Pictures at an Exhibition\t\tM. Ito\t33",
+    "Prelude to the Afternoon of a Faun\t\tFlute\t10",
+  ]) == """
+    Pictures at an Exhibition M. Ito  . . 33
+    Prelude to the Afternoon
+      of a Faun               Flute . . . 10
+    """
+}
+
+test "text wraps even if a new line for the next piece would save one" {
+  ruler = by_hand([Stop { at: 16, has_leader: true }, minutes])
+  expect kept(ruler, ["Prelude to the Afternoon of a Faun\tFull orchestra\t10"]) == """
+    Prelude to the
+      Afternoon of
+      a Faun  . . . Full orchestra  . . . 10
+    """
+}
+
+test "the next piece's place is where it starts once it has wrapped" {
+  ruler = by_hand([Stop { at: 20, align: :center }, Stop { at: 40, align: :right }], number_zone: 0)
+  expect kept(ruler, ["Act I of V\tA platform before the castle\tNear midnight"]) == """
+    Act I of V     A platform
+                   before the
+                     castle    Near midnight
+    """
+}
+
+test "every line keeps to the column, even if the last one would be clear anyway" {
+  expect kept(program(), ["Variations on a Theme by Paganini, Op. 43\tPiano\t\t24"]) == """
+    Variations on a
+      Theme by
+      Paganini, Op.
+      43            Piano . . . . . . . . 24
+    """
+}
+
+test "a word gives up its hanging indent if it then fits its column" {
+  expect kept(program(), ["Two Improvisations\tOrgan\t\t9", "Six Transformations\tHarp\t\t8"])
+    == """
+      Two
+       Improvisations Organ . . . . . . . .  9
+      Six
+      Transformations Harp  . . . . . . . .  8
+      shifted: Improvisations
+      shifted: Transformations
+      """
+}
+
+test "a word that's wider than its column sticks out, and the rest still wraps" {
+  expect kept(program(), ["Five Kindertotenlieder for voice and piano\tMahler\t\t25"]) == """
+    Five
+      Kindertotenlieder
+      for voice and
+      piano         Mahler  . . . . . . . 25
+    """
+}
+
+test "if such a word is last, the next piece goes to its own stop on a new line" {
+  expect kept(program(), [
+    "Kindertotenlieder\tMahler\t\t25",
+    "Scheherazade\tRimsky-Korsakov\tStrings\t45",
+  ]) == """
+    Kindertotenlieder
+                    Mahler  . . . . . . . 25
+    Scheherazade    Rimsky-Korsakov
+                              Strings . . 45
+    """
+}
+
+test "a word that sticks out still stays out of the zone" {
+  expect kept(program(), ["Air\tDas Rundfunkblasorchester\tLive\t5"]) == """
+    Air             Das
+                   Rundfunkblasorchester
+                              Live  . . .  5
+    shifted: Rundfunkblasorchester
+    """
+}
+
+test "a piece that has to enter the zone stays whole, unless it's wider than the page" {
+  word = "x".repeat(37)
+  expect kept(program(), ["a {word}\tAnon", "see {word} too\tAnon"]) == """
+    a {word}
+                    Anon
+    see
+    {word}
+      too           Anon
+    too_wide: {word}
+    """
+}
+
+test "shifted text only stays whole if it's clear of the next piece" {
+  ruler = by_hand([Stop { at: 6, align: :right }, Stop { at: 11 }])
+  expect kept(ruler, ["\tAppendix A\tTables", "\tAppendix II\tTables"]) == """
+    Appendix A Tables
+    Appendix
+        II     Tables
+    shifted: Appendix A
+    shifted: Appendix
+    """
+}
+
+test "a piece stays as it is if the next one starts before its stop" {
+  ruler = by_hand([Stop { at: 16 }, Stop { at: 36, align: :right }, minutes])
+  expect kept(ruler, ["Air\tJ. S. Bach\tAcademy of Ancient Music\t5"]) == """
+    Air             J. S. Bach
+                Academy of Ancient Music   5
+    """
+}
+
+test "a number isn't wrapped for the piece after it" {
+  ruler = by_hand([Stop { at: 12, align: :decimal }, Stop { at: 18 }, Stop { at: 28 }])
+  expect kept(ruler, ["Oysters\t3.50 a piece\tFresh"]) == """
+    Oysters    3.50 a piece
+                      Fresh
+    """
+}
