@@ -2,6 +2,7 @@
 // The proofs say that a layout is safe, and this says that it's the one that was promised.
 
 import random
+import ./pictures { keeping }
 import ./samples { random_ruler }
 import ./tabstops { Align, Dots, Entry, Fit, Grid, Layout, Piece, Ruler, Span, Stop, Word }
 
@@ -33,6 +34,14 @@ fn whole_line(ruler: Ruler, piece: Piece, stop: Stop) -> Line {
   line_within(ruler.width, 0, piece.words.size, width, stop.at - before_stop)
 }
 
+fn wanted_x(ruler: Ruler, stop: Stop, from: Size, width: Int) -> Int {
+  match stop.align {
+    :left => stop.at + if from > 0 { ruler.hang } else { 0 }
+    :center => stop.at - width / 2
+    :right | :decimal => stop.at - width
+  }
+}
+
 fn wrap(ruler: Ruler, piece: Piece, stop: Stop, limit: Int) -> List<Line> {
   var lines = List<Line>(), from: Size = 0
   while from < piece.words.size {
@@ -40,13 +49,7 @@ fn wrap(ruler: Ruler, piece: Piece, stop: Stop, limit: Int) -> List<Line> {
     var best: Line? = none
     for to in from + 1..=piece.words.size {
       width = width_of(piece, from, to)
-      wanted = match stop.align {
-        :left => stop.at + hang
-        :center => stop.at - width / 2
-        :right | :decimal => stop.at - width
-      }
-
-      line = line_within(limit, from, to, width, wanted)
+      line = line_within(limit, from, to, width, wanted_x(ruler, stop, from, width))
       fits = if stop.at >= limit { hang + width <= limit } else { line.fit is :aligned }
       if fits or best is none { best = line }
     }
@@ -142,6 +145,71 @@ fn model_spans(ruler: Ruler, entry: Entry) -> List<Span> {
   spans
 }
 
+// Returns the words `from..to` as a line that ends by `end`, if their column has room for them.
+fn line_in_column(ruler: Ruler, piece: Piece, stop: Stop, from: Size, to: Size, end: Int) -> Line? {
+  width = width_of(piece, from, to)
+  wanted = wanted_x(ruler, stop, from, width)
+  may_lose_hang = stop.align == :left and to == from + 1
+  for x in reverse (if may_lose_hang { stop.at } else { wanted })..=wanted {
+    if x >= 0 and x + width <= end {
+      return Line { from, to, x, width, fit: if x == wanted { :aligned } else { :shifted } }
+    }
+  }
+
+  none
+}
+
+// Returns piece n's lines, for a ruler that keeps its columns.
+fn kept_lines(ruler: Ruler, stops: [Stop], pieces: [Piece], n: Size) -> List<Line> {
+  piece = pieces[n]
+  stop = stops[n]
+  own_lines = alone(ruler, piece, stop)
+  skipped = pieces[n + 1..].find_where(later => later.words.size > 0) else return own_lines
+  end = kept_lines(ruler, stops, pieces, n + 1 + skipped)[0].x - ruler.gap
+  is_too_long = own_lines.any(line => line.x + line.width > end)
+  has_room = if stop.align == :right { stop.at <= end } else { stop.at < end }
+  stays_whole = piece.words.any(word => word.width > text_end(ruler))
+    and width_of(piece, 0, piece.words.size) <= ruler.width
+  if not is_too_long or not has_room or stays_whole or not is_for_text(ruler, stop) {
+    return own_lines
+  }
+
+  var lines = List<Line>(), from: Size = 0
+  while from < piece.words.size {
+    width = piece.words[from].width
+    var line =
+      line_within(text_end(ruler), from, from + 1, width, wanted_x(ruler, stop, from, width))
+    for to in from + 1..=piece.words.size {
+      line = line_in_column(ruler, piece, stop, from, to, min(end, text_end(ruler))) else line
+    }
+
+    from = line.to
+    lines.push(line)
+  }
+
+  lines
+}
+
+fn kept_spans(ruler: Ruler, entry: Entry) -> List<Span> {
+  stops = [Stop { at: entry.indent }] + ruler.stops
+  var spans = List<Span>(), line = 0, free = 0
+  for n, piece in entry.pieces {
+    if piece.words.size == 0 { continue }
+    for Line { from, to, x, width, fit } in kept_lines(ruler, stops, entry.pieces, n) {
+      if from > 0 or x < free { line += 1 }
+      spans.push(Span { line, x, width, piece: n, from, to, stop: stops[n], fit })
+      free = x + width + ruler.gap
+    }
+  }
+
+  spans
+}
+
+fn kept_layout(ruler: Ruler, entry: Entry) -> Layout {
+  spans = kept_spans(ruler, entry)
+  Layout { spans, leaders: model_leaders(ruler, entry, spans) }
+}
+
 fn model_leaders(ruler: Ruler, entry: Entry, spans: [Span]) -> List<Dots> {
   Grid { pitch, dot_width, min_dots } = ruler.grid
   var leaders = List<Dots>()
@@ -224,6 +292,32 @@ test "layouts in crowded columns match the plain version" {
   expect most_displaced >= 4
 }
 
+test "layouts that keep their columns match the plain version" {
+  var rng = random.new(4), seen = Set<Text>()
+  for round in 0..10_000 {
+    is_crowded = round % 2 == 0
+    ruler = if is_crowded { crowded_ruler(edit rng) } else { random_ruler(edit rng) }
+    var entry = Entry { pieces: [], indent: rng.below(5) }
+    for _ in 0..=rng.below(ruler.stops.size + 1) {
+      entry.pieces.push(if is_crowded { short_piece(edit rng) } else { random_piece(edit rng) })
+    }
+
+    layout = keeping(ruler).set(entry)
+    expect layout == kept_layout(ruler, entry)
+
+    if layout.line_count() > ruler.set(entry).line_count() { seen.add("more lines") }
+    for span in layout.spans {
+      seen.add(span.fit.name)
+      if span.fit == :shifted and span.x > span.stop.at and span.end() < ruler.zone_start() {
+        seen.add("less hang")
+      }
+    }
+  }
+
+  // Otherwise the inputs are too tame to show much.
+  expect seen == Set.of(["aligned", "shifted", "too_wide", "more lines", "less hang"])
+}
+
 fn crowded_ruler(edit rng: random.Rng) -> Ruler {
   var stops = List<Stop>(), at: Size = 0
   for _ in 0..3 + rng.below(7) {
@@ -259,6 +353,7 @@ test "every layout on a tiny page matches the plain version" {
         entry = Entry { pieces: [pieces[n / 25], pieces[n / 5 % 5], pieces[n % 5]] }
         spans = model_spans(ruler, entry)
         expect ruler.set(entry) == Layout { spans, leaders: model_leaders(ruler, entry, spans) }
+        expect keeping(ruler).set(entry) == kept_layout(ruler, entry)
       }
     }
   }
