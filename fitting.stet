@@ -31,9 +31,9 @@ FitError is Shown {
   }
 }
 
-// Measures a list and makes its ruler. There's one of `columns` for each tab, and the last
-// `number_columns` of them hold numbers. The entries' first pieces are in column 0, which is
-// left-aligned text. `gutter` is the room between two columns.
+// Measures a list and makes its ruler, which keeps its columns. There's one of `columns` for each
+// tab, and the last `number_columns` of them hold numbers. The entries' first pieces are in column
+// 0, which is left-aligned text. `gutter` is the room between two columns.
 pub fn Ruler.fit(
   entries: [Entry],
   width: Length,
@@ -62,6 +62,7 @@ pub fn Ruler.fit(
       and result.ruler.gap == gap
       and result.ruler.grid == grid
       and result.ruler.hang == hang
+      and result.ruler.keeps_columns
       and are_stops_for(result.ruler.stops, every_column)
   }
 
@@ -111,7 +112,7 @@ pub fn Ruler.fit(
   widths = shares + needs[texts..].map(need => Length(need.width()))
   bands = side_by_side(widths, gutter, spare: room - shares.sum(), all[..texts])
   stops = stops_in(bands, all, needs)
-  ruler = Ruler { width, stops, number_zone, gap, grid, hang, keeps_columns: false }
+  ruler = Ruler { width, stops, number_zone, gap, grid, hang, keeps_columns: true }
 
   // proofs/bands.stet has the argument. These steps show that it applies to every entry.
   prove is_laid_out(ruler, bands, needs, all, texts, gutter)

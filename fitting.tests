@@ -126,8 +126,7 @@ test "a word that the page has no room for doesn't crush the other columns" {
     """
 }
 
-// NOTES.md asks whether this is wanted.
-test "after a cut column, a piece may take the stop of an empty one" {
+test "after a cut column, a piece stays in its own, though the next one is empty" {
   entries = entries_of([
     "Songs of a Wayfarer\tMahler\t\t17",
     "Syrinx\tClaude Achille Debussy\tThe Northern Ensemble\t3",
@@ -135,7 +134,49 @@ test "after a cut column, a piece may take the stop of an empty one" {
 
   fitted = fit(entries, width: 44, [Column {}] + contents, numbers: 1)
   expect fitted.summary() == "stops [14, 28, 44], zone 4, cut [0, 1, 2]"
-  expect fitted.ruler.set(entries[0]).spans.map(span => span.stop.at) == [0, 28, 44]
+  expect fitted.ruler.set(entries[0]).spans.map(span => span.stop.at) == [0, 0, 14, 44]
+  expect fitted.misfits(entries).is_empty()
+  expect fitted.picture(entries) == """
+    Songs of a
+      Wayfarer    Mahler  . . . . . . . . . . 17
+    Syrinx        Claude
+                    Achille
+                    Debussy     The Northern
+                                  Ensemble     3
+    """
+}
+
+test "a heading runs on, while other text wraps in its column" {
+  entries = entries_of([
+    "Second half: music from the New World",
+    "Symphony No. 9 in E minor, Op. 95\tDvorak\tFull orchestra\t42",
+    "Air\tBach, arr. August Wilhelmj\tStrings\t5",
+  ])
+
+  fitted = fit(entries, width: 52, [Column {}] + contents, numbers: 1)
+  expect fitted.summary() == "stops [17, 34, 52], zone 4, cut [0, 1]"
+  expect fitted.misfits(entries).is_empty()
+  expect fitted.picture(entries) == """
+    Second half: music from the New World
+    Symphony No. 9
+      in E minor,
+      Op. 95         Dvorak           Full orchestra  42
+    Air              Bach, arr.
+                       August
+                       Wilhelmj       Strings . . . .  5
+    """
+}
+
+// NOTES.md asks whether this is wanted.
+test "long right-aligned text may leave the piece before it too little room" {
+  entries = entries_of(["Lord Polonius\tplayed on Mondays by Jo Li Wong"])
+  fitted = fit(entries, width: 36, [Column { align: :right }], numbers: 0)
+  expect fitted.summary() == "stops [36], zone 0, cut [1]"
+  expect fitted.picture(entries) == """
+    Lord
+      Polonius
+         played on Mondays by Jo Li Wong
+    """
 }
 
 test "a list with no entries has a ruler" {

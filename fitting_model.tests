@@ -129,7 +129,8 @@ fn Job.plain_fit(self, edit seen: Set<Text>) -> Fitted {
 
   expect right == widths[0]
   zone = for_numbers + @numbers * @gutter
-  Fitted { ruler: Ruler.new(@width, stops, zone, @gap, grid, @hang), cut_columns }
+  ruler = Ruler.new(@width, stops, zone, @gap, grid, @hang, keeps_columns: true)
+  Fitted { ruler, cut_columns }
 }
 
 fn random_piece(edit rng: random.Rng) -> Piece {
