@@ -5,16 +5,29 @@ part of tabstops
 // Returns the rows of each piece, at its own stop. Wrapping can change where a piece starts, and so
 // how much room the one before it has. That's why they're set from the last to the first.
 fn Ruler.rows_in_columns(self, entry: Entry) -> List<List<Row>> {
-  proved require has_stops(entry, self)
+  proved require @keeps_columns and has_stops(entry, self)
+  claim are_set_from(0, result, entry, self)
+  claim are_wrapped_from(0, result, entry, self)
 
   var columns = List.filled(entry.pieces.size, List<Row>()), next_x: Length? = none
+  spec var next = entry.pieces.size
   for index, piece in reverse entry.pieces {
+    invariant are_set_from(index, columns, entry, self)
+    invariant are_wrapped_from(index, columns, entry, self)
+    invariant index <= next <= entry.pieces.size and are_empty(index, next, entry)
+    invariant if next_x is some(x) {
+      has_words(entry, next) and x == columns[next][0].x
+    } else {
+      next == entry.pieces.size
+    }
+
     if piece.is_empty() { continue }
 
     stop = @own_stop(entry, index)
     rows = if next_x is some(x) { @rows_before(piece, stop, x - @gap) } else { @rows(piece, stop) }
     next_x = rows[0].x
     columns[index] = rows
+    spec next = index
   }
 
   columns
@@ -23,6 +36,14 @@ fn Ruler.rows_in_columns(self, entry: Entry) -> List<List<Row>> {
 // Sets a piece so that its lines end by `limit`, as far as they can without leaving its column.
 fn Ruler.rows_before(self, piece: Piece, stop: Stop, limit: Int) -> List<Row> {
   require not piece.is_empty()
+  proved require @keeps_columns
+  claim hold_words(result, piece.words.size)
+  claim every row in result { is_sound(row, piece, stop, self) }
+  claim every row in result { makes_room(row, piece, stop, self, limit) }
+  claim if fits_whole(piece, stop, self)
+      and (not is_text_stop(stop, self) or is_inside(piece, stop, limit)) {
+    result.size == 1 and is_whole_at(result[0], piece, stop)
+  }
 
   run_on = @rows(piece, stop)
   if limit >= @zone_start() or run_on.all(row => row.end() <= limit) { return run_on }
@@ -32,7 +53,15 @@ fn Ruler.rows_before(self, piece: Piece, stop: Stop, limit: Int) -> List<Row> {
   has_room = stop.at < limit or (stop.at == limit and stop.align is :right)
   if @is_for_numbers(stop) or is_in_zone or not has_room { return run_on }
 
-  @wrapped(piece, stop, Length(limit)).map(row => @kept_at_stop(row, stop))
+  prove not stays_whole(piece, stop, self) and is_text_stop(stop, self) and fits_at(stop, 0, limit)
+  wrapped = @wrapped(piece, stop, Length(limit))
+  prove every row in wrapped { row.width <= @zone_start() or width_of(piece.words) > @width }
+  prove every row in wrapped { is_sound(@kept_at_stop(row, stop), piece, stop, self) }
+  prove every row in wrapped {
+    makes_room(@kept_at_stop(row, stop), piece, stop, self, limit)
+  }
+
+  wrapped.map(row => @kept_at_stop(row, stop))
 }
 
 // A word may give up its hanging indent for the next piece. If it moved any further it would stand
@@ -40,4 +69,47 @@ fn Ruler.rows_before(self, piece: Piece, stop: Stop, limit: Int) -> List<Row> {
 fn Ruler.kept_at_stop(self, row: Row, stop: Stop) -> Row {
   if row.fit is :shifted and stop.align is :left and row.x >= stop.at { return row }
   @placed(row.from, row.to, row.width, stop, @zone_start())
+}
+
+// The pieces from `first` on have sound rows, and are whole wherever `set` claims that they are.
+spec fn are_set_from(first: Int, columns: [List<Row>], entry: Entry, ruler: Ruler) -> Bool {
+  columns.size == entry.pieces.size and every n, rows in columns {
+    piece = entry.pieces[n]
+    stop = own_stop_of(n, entry, ruler)
+    is_number = not is_text_stop(stop, ruler) and is_inside(piece, stop, ruler.width)
+    if n >= first and has_words(entry, n) {
+      hold_words(rows, piece.words.size)
+        and (every row in rows { is_sound(row, piece, stop, ruler) })
+        and if is_number or all_fit(entry, ruler) {
+          rows.size == 1 and is_whole_at(rows[0], piece, stop)
+        }
+    }
+  }
+}
+
+// This is `wrap_in_columns`, for the rows of the pieces from `first` on.
+spec fn are_wrapped_from(first: Int, columns: [List<Row>], entry: Entry, ruler: Ruler) -> Bool {
+  every n, rows in columns {
+    stop = own_stop_of(n, entry, ruler)
+    is_last = are_empty(n + 1, entry.pieces.size, entry)
+    if n >= first and has_words(entry, n) {
+      every row in rows {
+        not (is_last and has_less_hang(row, stop, ruler)) and every next, next_rows in columns {
+          if is_next(next, n, entry) and next_rows.size > 0 {
+            makes_room(row, entry.pieces[n], stop, ruler, next_rows[0].x - ruler.gap)
+          }
+        }
+      }
+    }
+  }
+}
+
+// Each span is at its own stop, and is one of its piece's rows.
+spec fn are_taken_from(columns: [List<Row>], spans: [Span], entry: Entry, ruler: Ruler) -> Bool {
+  are_at_own_stops(spans, entry, ruler) and every span in spans {
+    span.piece < columns.size
+      and has_words(entry, span.piece)
+      and columns[span.piece].has(row_of(span))
+      and (span.from > 0 or span.x == columns[span.piece][0].x)
+  }
 }

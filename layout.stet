@@ -62,6 +62,8 @@ pub fn Ruler.set(self, entry: Entry) -> Layout fails NoStop {
     every span in result.spans { spares_zone(span, entry, self) }
   }
 
+  claim if succeeds and @keeps_columns { are_at_own_stops(result.spans, entry, self) }
+  claim if succeeds and @keeps_columns { wrap_in_columns(result.spans, entry, self) }
   claim if succeeds {
     hold_entry(result.spans, entry, position(entry, entry.pieces.size, 0))
   }
@@ -101,6 +103,8 @@ fn Ruler.spans(self, entry: Entry) -> List<Span> {
   proved require has_stops(entry, self)
   claim is_set_up_to(position(entry, entry.pieces.size, 0), result, entry, self)
   claim share_no_stop(result)
+  claim if @keeps_columns { are_at_own_stops(result, entry, self) }
+  claim if @keeps_columns { wrap_in_columns(result, entry, self) }
   claim if all_fit(entry, self) {
     every span in result { is_undisturbed(span, entry, self) }
   }
@@ -115,7 +119,8 @@ fn Ruler.spans(self, entry: Entry) -> List<Span> {
     // The moves that are waiting start with the next piece that has words, and lie further right.
     invariant are_moves_from(index, moves, entry, self)
     invariant are_beyond(last_at, index, moves, entry, self)
-    invariant if spans.size == 0 { moves.size == 0 }
+    invariant if spans.size == 0 or @keeps_columns { moves.size == 0 }
+    invariant if @keeps_columns { are_taken_from(in_columns, spans, entry, self) }
     invariant if all_fit(entry, self) {
       moves.size == 0
         and every span in spans { span.piece < index and is_undisturbed(span, entry, self) }
@@ -142,6 +147,7 @@ fn Ruler.spans(self, entry: Entry) -> List<Span> {
       invariant done == if at == 0 { 0 } else { rows[at - 1].to }
       invariant is_set_up_to(position(entry, index, done), spans, entry, self)
       invariant share_no_stop(spans)
+      invariant if @keeps_columns { are_taken_from(in_columns, spans, entry, self) }
       invariant every span in spans {
         (span.piece == index and span.stop == stop)
           or (span.piece < index and (span.piece == 0 or span.stop.at <= last_at))

@@ -26,6 +26,12 @@ pub proof fn fitted_list_lines_up(
   claim if Ruler.fit(
     entries, width, columns, number_columns, gutter, gap, grid, hang,
   ) returns fitted {
+    are_at_own_stops(fitted.ruler.set(entry).spans, entry, fitted.ruler)
+  }
+
+  claim if Ruler.fit(
+    entries, width, columns, number_columns, gutter, gap, grid, hang,
+  ) returns fitted {
     layout = fitted.ruler.set(entry)
     if fitted.cut_columns.is_empty() and not has_heading(entry, [Column {}] + columns, texts) {
       layout.line_count() == 1

@@ -20,6 +20,7 @@ fn Ruler.rows(self, piece: Piece, stop: Stop) -> List<Row> {
   require not piece.is_empty()
   claim hold_words(result, piece.words.size)
   claim every row in result { is_sound(row, piece, stop, self) }
+  claim every row in result { not has_less_hang(row, stop, self) }
   claim if fits_whole(piece, stop, self) {
     result.size == 1 and is_whole_at(result[0], piece, stop)
   }
@@ -60,6 +61,10 @@ fn Ruler.whole(self, piece: Piece, stop: Stop) -> Row? {
 fn Ruler.wrapped(self, piece: Piece, stop: Stop, limit: Length) -> List<Row> {
   claim hold_words(result, piece.words.size)
   claim every row in result { is_wrapped(row, piece, stop, self, limit) }
+  claim if fits_at(stop, 0, limit) {
+    every row in result { row.fit is :aligned or row.to == row.from + 1 }
+  }
+
   claim are_within(piece.words, limit) == every row in result { row.fit is not :too_wide }
   claim if piece.words.size > 0 and fits_at(stop, width_of(piece.words), limit) { result.size == 1 }
   claim if result.size > 0 and (stop.at < limit or stop.align is :right) {

@@ -39,7 +39,8 @@ spec fn fits_at(stop: Stop, width: Int, limit: Int) -> Bool {
   }
 }
 
-// These are README.md's cases in which the page can hold a piece, and it isn't wrapped.
+// These are README.md's cases in which the page can hold a piece, and it isn't wrapped. If columns
+// are kept, shifted text may have to wrap for the next piece.
 spec fn stays_whole(piece: Piece, stop: Stop, ruler: Ruler) -> Bool {
   zone = ruler.width - ruler.number_zone
   width = width_of(piece.words)
@@ -48,7 +49,7 @@ spec fn stays_whole(piece: Piece, stop: Stop, ruler: Ruler) -> Bool {
 
   end_inside_margins = min(max(place_of(piece, stop), 0) + width, ruler.width)
   not fits_at(stop, piece.words[0].width, zone)
-    and (not is_text_stop(stop, ruler) or end_inside_margins <= zone)
+    and (not is_text_stop(stop, ruler) or (end_inside_margins <= zone and not ruler.keeps_columns))
 }
 
 spec fn are_within(words: [Word], limit: Int) -> Bool {
@@ -95,10 +96,21 @@ spec fn is_least_shift(row: Row, piece: Piece, stop: Stop, ruler: Ruler) -> Bool
   row.x == wanted and is_line and stop.align is :decimal
 }
 
+// One word has given up some of its hanging indent to keep to its column, and is still clear of the
+// zone's edge. `makes_room` says how much it gives up.
+spec fn has_less_hang(row: Row, stop: Stop, ruler: Ruler) -> Bool {
+  ruler.keeps_columns
+    and stop.align is :left
+    and row.from > 0
+    and row.to == row.from + 1
+    and stop.at <= row.x < stop.at + ruler.hang
+    and row.x + row.width < ruler.width - ruler.number_zone
+}
+
 spec fn has_true_fit(row: Row, piece: Piece, stop: Stop, ruler: Ruler) -> Bool {
   match row.fit {
     :aligned => would_align(row.x, row, piece, stop, ruler)
-    :shifted => is_least_shift(row, piece, stop, ruler)
+    :shifted => is_least_shift(row, piece, stop, ruler) or has_less_hang(row, stop, ruler)
     :too_wide => true
   }
 }
@@ -254,6 +266,39 @@ spec fn keeps_column(span: Span, entry: Entry, ruler: Ruler) -> Bool {
   is_text_stop(own, ruler)
     or not is_inside(piece, own, ruler.width)
     or is_whole_at(row_of(span), piece, own)
+}
+
+// A line ends by `limit`, apart from NOTES.md's cases in which it can't. A word that has given up
+// some of its hanging indent ends just there.
+spec fn makes_room(row: Row, piece: Piece, stop: Stop, ruler: Ruler, limit: Int) -> Bool {
+  if has_less_hang(row, stop, ruler) { return row.x + row.width == limit }
+  row.x + row.width <= limit
+    or not is_text_stop(stop, ruler)
+    or stays_whole(piece, stop, ruler)
+    or not fits_at(stop, 0, limit)
+    or (row.to == row.from + 1 and not fits_at(stop, row.width, limit))
+}
+
+spec fn is_next(next: Int, piece: Int, entry: Entry) -> Bool {
+  piece < next and has_words(entry, next) and are_empty(piece + 1, next, entry)
+}
+
+// Each line makes room for the next piece's first, and gives up no hang if there's no such piece.
+spec fn wrap_in_columns(spans: [Span], entry: Entry, ruler: Ruler) -> Bool {
+  every span in spans {
+    is_last = are_empty(span.piece + 1, entry.pieces.size, entry)
+    has_words(entry, span.piece)
+      and not (is_last and has_less_hang(row_of(span), span.stop, ruler))
+      and every next in spans {
+        if next.from == 0 and is_next(next.piece, span.piece, entry) {
+          makes_room(row_of(span), entry.pieces[span.piece], span.stop, ruler, next.x - ruler.gap)
+        }
+      }
+  }
+}
+
+spec fn are_at_own_stops(spans: [Span], entry: Entry, ruler: Ruler) -> Bool {
+  every span in spans { span.stop == own_stop_of(span.piece, entry, ruler) }
 }
 
 // Every piece fits whole at its own stop, and is clear of each later one at theirs.
