@@ -10,9 +10,8 @@ fn Ruler.rows_in_columns(self, entry: Entry) -> List<List<Row>> {
   claim are_wrapped_from(0, result, entry, self)
 
   var columns = List.filled(entry.pieces.size, List<Row>()), next_x: Length? = none
-  spec var next = entry.pieces.size
+  spec var next = entry.pieces.size  // The piece that starts at `next_x`.
   for index, piece in reverse entry.pieces {
-    invariant are_set_from(index, columns, entry, self)
     invariant are_wrapped_from(index, columns, entry, self)
     invariant index <= next <= entry.pieces.size and are_empty(index, next, entry)
     invariant if next_x is some(x) {

@@ -146,7 +146,6 @@ fn Ruler.spans(self, entry: Entry) -> List<Span> {
     for at, row in rows {
       invariant done == if at == 0 { 0 } else { rows[at - 1].to }
       invariant is_set_up_to(position(entry, index, done), spans, entry, self)
-      invariant share_no_stop(spans)
       invariant if @keeps_columns { are_taken_from(in_columns, spans, entry, self) }
       invariant every span in spans {
         (span.piece == index and span.stop == stop)

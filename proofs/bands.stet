@@ -76,6 +76,7 @@ proof fn entry_fits(
   require is_laid_out(ruler, bands, needs, columns, texts, gutter)
   require cover(needs, entry, columns, texts) and are_wide_enough(texts, bands, needs)
   claim numbers_fit(entry, ruler, texts) by {
+    // Each number lies in its own band, and those bands are in the zone and a gutter apart.
     pieces_lie_in_bands(texts, entry, ruler, bands, needs, columns, texts, gutter)
   }
 
