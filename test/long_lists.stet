@@ -1,5 +1,5 @@
-// Fits lists that are long in each direction. Work that grew with the square of the entries, the
-// columns or the words wouldn't finish.
+// Fits and sets lists that are long in each direction. Work that grew with the square of the
+// entries, the columns or the words wouldn't finish.
 
 import tabstops { Column, Entry, Fitted, Length, Piece, Ruler, Word }
 import ../monospace
@@ -10,6 +10,8 @@ fn main() {
   fit_many_entries()
   fit_many_columns()
   fit_many_words()
+  wrap_many_columns()
+  wrap_many_words()
 }
 
 fn fit_many_entries() {
@@ -33,6 +35,25 @@ fn fit_many_words() {
   words = List.filled(5 * count, Word { width: 1 << 60, space_before: 1 << 60 })
   fitted = fit([Entry { pieces: [Piece { words }] }], width: 1 << 60, [], number_columns: 0)
   check(fitted.cut_columns == [0])
+}
+
+// Each piece has to wrap before the next one, which follows on its second line.
+fn wrap_many_columns() {
+  entry = Entry { pieces: List.filled(count, prose(2)) }
+  fitted = fit([entry], width: 6 * count - 2, List.filled(count - 1, Column {}), number_columns: 0)
+  layout = fitted.ruler.set(entry)
+  check(layout.line_count() == count + 1)
+  check(layout.spans.all(span => span.x == 6 * span.piece))
+}
+
+fn wrap_many_words() {
+  entry = Entry { pieces: [prose(5 * count), prose(1)] }
+  layout = fit([entry], width: 30, [Column {}], number_columns: 0).ruler.set(entry)
+  check(layout.line_count() == count)
+}
+
+fn prose(words: Size) -> Piece {
+  Piece { words: List.filled(words, Word { width: 4, space_before: 1 }) }
 }
 
 fn piece(width: Length) -> Piece { Piece { words: [Word { width }] } }
