@@ -75,6 +75,42 @@ The long way round
 the world . . . . .  112
 ```
 
+## Keeping columns
+A ruler takes whichever way out saves lines, so a long title may run across the next column, and
+push that column's piece to a later stop. In a table that misleads. With `keeps_columns: true`,
+every piece is set at its own stop, and long text wraps before the next piece, however many lines
+that takes.
+
+```stet
+import local/tabstops { Ruler, Stop }
+import local/tabstops/monospace
+
+fn main() {
+  stops = [Stop { at: 16 }, Stop { at: 26 }, Stop { at: 40, align: :right, has_leader: true }]
+  grid = monospace.spaced_dots
+  entry = monospace.entry("Pictures at an Exhibition\tM. Ito\t\t33")
+  for keeps_columns in [false, true] {
+    ruler = Ruler.new(width: 40, stops, number_zone: 4, gap: 1, grid, hang: 2, keeps_columns)
+    for line in monospace.lines(ruler, entry) { Console.print(line) }
+  }
+}
+```
+```text
+Pictures at an Exhibition M. Ito  . . 33
+Pictures at an
+  Exhibition    M. Ito  . . . . . . . 33
+```
+
+The next piece is the next that has words, so text still runs on through an empty column. Each line
+ends at least `gap` before the start of that piece's first line, once it has been wrapped itself,
+and that piece follows on the last line. A word gives up its hanging indent if it then fits.
+
+Pieces still never overlap. So the next piece starts a new line, at its own stop, if it isn't clear
+of a last line that can't make room for it:
+- One word that's wider than its column. The rest of its piece wraps as usual.
+- A number, or a piece that stays whole because a word is wider than all the room left of the zone.
+- A piece whose stop leaves no room before the next one, as when that's long and right-aligned.
+
 ## Fitting a ruler to a list
 `Ruler.fit` works out the stops and the zone, for any font or a terminal. Give it a `Column` for
 each tab, and say how many of the last ones hold numbers. The entries' first pieces make column 0,
@@ -128,9 +164,7 @@ in front of the first text column with a leader, or else widens the last text co
 short, the wider text columns are cut to one width, but none below what its longest word needs,
 unless the page can't hold all of those words. NOTES.md has the exact rules.
 
-The result is an ordinary ruler, which knows stops and not columns. So if a column was cut, long
-text may use the room beside it, and **the piece after it may move to an empty text column** and be
-read as that column's. To find out, look for a span whose `stop` isn't its piece's own.
+A fitted ruler always keeps its columns.
 
 | `FitError` | What's wrong |
 |-|-|
@@ -173,8 +207,8 @@ The first piece starts at the entry's indent. The piece after the first tab belo
 stop, and so on. An empty piece skips a stop. If a piece has no stop, `set` fails with `NoStop`.
 
 A piece wraps between words when it would cross the left margin or enter the number zone. If it's
-too long for the piece after it, there are three ways out. The one that takes the fewest lines is
-chosen, piece by piece, and a tie goes to the first:
+too long for the piece after it, and the ruler doesn't keep its columns, there are three ways out.
+The one that takes the fewest lines is chosen, piece by piece, and a tie goes to the first:
 1. **Wrap** before the next piece's place. The next piece follows on the last line.
 2. **The next piece takes a later stop,** if it fits there whole and the entry has one to spare.
 3. **The next piece goes to a new line,** at its own stop.
@@ -191,12 +225,13 @@ A piece stays whole, and may enter the zone, if the page can hold it and wrappin
 - Or one of its words is wider than all the room left of the zone.
 
 Other text whose first word doesn't fit at its stop stays whole if, shifted just inside the margins,
-it ends by the zone's edge. Otherwise it wraps, and that word is shifted, with a line to itself.
+it ends by the zone's edge. If columns are kept, it has to be clear of the next piece too. Otherwise
+it wraps, and that word is shifted, with a line to itself.
 
 | A span's `fit` | What it means |
 |-|-|
 | `:aligned` | It's exactly at its stop, or at the hanging indent. |
-| `:shifted` | It was moved to stay inside the margins or out of the zone. |
+| `:shifted` | It was moved to stay inside the margins or out of the zone, or it gave up some of its hanging indent to keep to its column. |
 | `:too_wide` | It's one word that's wider than the room left of the zone, from a piece that's wider than the page. It starts at the left margin, and may cross the right one. |
 
 ## What's proved
@@ -206,15 +241,19 @@ These hold for `Ruler.set`, with every ruler and entry. rules.stet has their exa
   the case that the table gives.
 - Text at a stop that isn't for numbers never enters the zone, unless one of its words is wider than
   all the room left of the zone.
-- A piece stays whole in the three cases above. It only enters the number zone in the first two,
-  apart from a word that's reported as too wide.
+- A piece stays whole in the three cases above, though the third is only tested if columns are kept.
+  It only enters the number zone in the first two, apart from a word that's reported as too wide.
 - After the first tab, each piece is set at a stop to the right of the stop of the piece before it.
 - Every word is placed once, in order, and each span is as wide as its words and their spaces.
 - A span that says it's aligned is. A shifted one has moved no further than it must: a piece that
-  stays whole to be inside the margins, and any other line to be out of the zone too.
+  stays whole to be inside the margins, and any other line to be out of the zone too. If columns are
+  kept, a word may instead give up just enough of its hanging indent to be clear of the next piece.
 - A piece whose stop is for numbers keeps that stop, and no other piece takes it. If it fits there
   between the margins, it's whole and exactly aligned, whatever else is in the entry.
 - A piece only takes a later stop if it would fit there whole, without entering the zone.
+- If the ruler keeps its columns, every piece is set at its own stop. Each line ends at least `gap`
+  before the start of the next piece, and that piece follows on the last line, apart from the three
+  cases under "Keeping columns".
 - Lines count from 0 to just below `line_count()`, and none is blank unless the entry is empty. A
   piece only starts a new line if, where it's put, it wouldn't be clear of the one before it.
 - If every piece fits at its own stop, clear of the others, and only those at stops for numbers
@@ -228,7 +267,8 @@ These hold for `Ruler.set`, with every ruler and entry. rules.stet has their exa
 These hold for `Ruler.fit`, with every list. Their exact terms are in fitting_rules.stet and
 promises.stet.
 - When an entry of the list is set with the fitted ruler, each of its numbers is whole, in the zone
-  and aligned at its own stop, and they all share one line.
+  and aligned at its own stop, and they all share one line. Every other piece is set at its own stop
+  too, since the ruler keeps its columns.
 - If no column was cut, an entry without a heading takes one line, with each piece aligned at its
   own stop. No column is reported as cut exactly when the page holds all the needs and gutters.
 - The ruler has the given width, gap, grid and hang, and a stop for each tab with its column's
@@ -248,6 +288,9 @@ They assume that memory doesn't run out, and a terminal line needs some for each
   stop is taken, and that a displaced piece follows on the same line. Whole layouts are compared
   with a slow, plain version, on 10,000 random entries, half of them in crowded columns, and on
   80,000 combinations of stops and pieces on a tiny page.
+- If columns are kept, that each line holds as many words as will fit, and that a piece that's clear
+  of the next one is left as it is. Whole layouts are compared with a plain version, on another
+  10,000 random entries and on the same tiny page.
 - How a fitted ruler shares out the page: the floors, the common width, which columns are cut,
   where spare room goes, and so exactly where each stop is. Rulers and refusals are compared with a
   slow, plain version on 20,000 random lists.
@@ -260,7 +303,8 @@ They assume that memory doesn't run out, and a terminal line needs some for each
   U+FFFF is tried.
 - That time grows in step with the words. Where pieces look for later stops, it can grow with the
   square of the stops, which only shows with thousands of them.
-- That fitting is quick for a million entries, a million columns or five million words.
+- That fitting is quick for a million entries, a million columns or five million words, and so is
+  wrapping them in their columns.
 - Which entry, piece or fault an error names, and what `Entry.text_of` returns.
 
 ## What's checked at run time

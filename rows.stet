@@ -3,7 +3,8 @@
 part of tabstops
 
 // - `:aligned`: It's exactly where its stop, and any hanging indent, put it.
-// - `:shifted`: It had to leave that place to stay inside the margins or out of the number zone.
+// - `:shifted`: It had to leave that place to stay inside the margins or out of the number zone,
+//   or it gave up some of its hanging indent to keep to its column.
 // - `:too_wide`: It's one word that's wider than all the room left of the zone, from a piece that's
 //   wider than the page. It starts at the left margin, and may cross the right one.
 pub type Fit = aligned | shifted | too_wide

@@ -41,7 +41,7 @@ RulerError is Shown {
 }
 
 // The stops have to be in order from left to right. They aren't sorted for you, because that would
-// change which tab goes to which stop.
+// change which tab goes to which stop. For a table, pass `keeps_columns: true`.
 pub fn Ruler.new(
   width: Length,
   take stops: List<Stop>,

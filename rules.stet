@@ -96,8 +96,8 @@ spec fn is_least_shift(row: Row, piece: Piece, stop: Stop, ruler: Ruler) -> Bool
   row.x == wanted and is_line and stop.align is :decimal
 }
 
-// One word has given up some of its hanging indent to keep to its column, and is still clear of the
-// zone's edge. `makes_room` says how much it gives up.
+// One word has given up some of its hanging indent to keep to its column. It ends short of the
+// zone, so it wasn't moved for that. `makes_room` says how much it gives up.
 spec fn has_less_hang(row: Row, stop: Stop, ruler: Ruler) -> Bool {
   ruler.keeps_columns
     and stop.align is :left
