@@ -241,28 +241,32 @@ These hold for `Ruler.set`, with every ruler and entry. rules.stet has their exa
   the case that the table gives.
 - Text at a stop that isn't for numbers never enters the zone, unless one of its words is wider than
   all the room left of the zone.
-- A piece stays whole in the three cases above, though the third is only tested if columns are kept.
-  It only enters the number zone in the first two, apart from a word that's reported as too wide.
+- The two kinds of piece that may enter the zone, under "How an entry is set", always stay whole.
+  Nothing else enters it, apart from a word that's reported as too wide.
+- Text whose first word doesn't fit at its stop stays whole if, once shifted, it ends by the zone's
+  edge. For a ruler that keeps its columns, this rule is only tested.
 - After the first tab, each piece is set at a stop to the right of the stop of the piece before it.
 - Every word is placed once, in order, and each span is as wide as its words and their spaces.
-- A span that says it's aligned is. A shifted one has moved no further than it must: a piece that
-  stays whole to be inside the margins, and any other line to be out of the zone too. If columns are
-  kept, a word may instead give up just enough of its hanging indent to be clear of the next piece.
+- A span that's reported as aligned really is.
+- A shifted span has moved just far enough to be inside the margins and, unless its piece stays
+  whole, out of the zone. If columns are kept, a word may instead give up just enough of its hanging
+  indent to be clear of the next piece.
 - A piece whose stop is for numbers keeps that stop, and no other piece takes it. If it fits there
   between the margins, it's whole and exactly aligned, whatever else is in the entry.
 - A piece only takes a later stop if it would fit there whole, without entering the zone.
-- If the ruler keeps its columns, every piece is set at its own stop. Each line ends at least `gap`
-  before the start of the next piece, and that piece follows on the last line, apart from the three
-  cases under "Keeping columns".
+- If the ruler keeps its columns, every piece is set at its own stop. Apart from the three cases
+  under "Keeping columns", each of its lines also ends at least `gap` before the start of the next
+  piece, which follows on the last line.
 - Lines count from 0 to just below `line_count()`, and none is blank unless the entry is empty. A
   piece only starts a new line if, where it's put, it wouldn't be clear of the one before it.
-- If every piece fits at its own stop, clear of the others, and only those at stops for numbers
-  reach into the zone, the entry takes one line and every piece is aligned at its own stop.
+- An entry that fits takes one line, with every piece aligned at its own stop. It fits if each piece
+  would then be inside the margins, at least `gap` to the right of the one before, and out of the
+  zone unless its stop is for numbers.
 - Every dot is on the grid, inside the margins, and at least `gap` from each piece on its line.
 - There's one run of dots before each piece that's set at a stop with a leader, on its first line,
   if the gap has room for `min_dots`. It fills that gap, with no room for another dot at either end.
   There are no other runs, and no two overlap.
-- It fails exactly when a piece has no stop. It never panics, and it always ends.
+- It fails exactly when a piece with words has no stop. It never panics, and it always ends.
 
 These hold for `Ruler.fit`, with every list. Their exact terms are in fitting_rules.stet and
 promises.stet.
@@ -270,7 +274,10 @@ promises.stet.
   and aligned at its own stop, and they all share one line. Every other piece is set at its own stop
   too, since the ruler keeps its columns.
 - If no column was cut, an entry without a heading takes one line, with each piece aligned at its
-  own stop. No column is reported as cut exactly when the page holds all the needs and gutters.
+  own stop. Any left-aligned piece before the last text column is a heading if the text columns
+  after it are empty, and it may wrap even if nothing was cut.
+- Some column is reported as cut exactly when the page can't hold the gutters and what every column
+  needs.
 - The ruler has the given width, gap, grid and hang, and a stop for each tab with its column's
   alignment and leader. Its zone is just what the number columns need, with their gutters.
 - It refuses in just the cases that its table gives. If all that's wrong is a narrow page, it gives
@@ -279,6 +286,10 @@ promises.stet.
 `Ruler.new` refuses just the rulers that NOTES.md lists, and keeps the others as they were given.
 
 `monospace.lines` always ends, and never panics if its dot is as wide as the grid's.
+
+**"Set at a stop" says which stop a piece gets, and not where it's drawn.** A span that isn't
+`:aligned` may stand under another column, even if columns are kept, and so may long right-aligned
+or centered text. That text is wrapped where it can be, instead of shifted, is only tested.
 
 The proofs take an entry's widths and points as given, and say nothing about the text that's drawn.
 They assume that memory doesn't run out, and a terminal line needs some for each of its cells.
@@ -289,8 +300,8 @@ They assume that memory doesn't run out, and a terminal line needs some for each
   with a slow, plain version, on 10,000 random entries, half of them in crowded columns, and on
   80,000 combinations of stops and pieces on a tiny page.
 - If columns are kept, that each line holds as many words as will fit, and that a piece that's clear
-  of the next one is left as it is. Whole layouts are compared with a plain version, on another
-  10,000 random entries and on the same tiny page.
+  of the next one is left as it is, even if it's shifted. Whole layouts are compared with a plain
+  version, on another 10,000 random entries and on the same tiny page.
 - How a fitted ruler shares out the page: the floors, the common width, which columns are cut,
   where spare room goes, and so exactly where each stop is. Rulers and refusals are compared with a
   slow, plain version on 20,000 random lists.
