@@ -51,3 +51,63 @@ with a gap of 1, a hang of 2 and, if fitted, a gutter of 2. ⇥ is a tab.
    fraction. The caller can set `point`, but nothing says that it's needed.
 5. **A Chinese or Japanese title never wraps,** since it has no spaces. At width 30, one of 24
    characters is drawn 48 cells wide, and reported as too wide. The caller has to build its words.
+
+## 2027-01-07, second review, at e2d973f
+**No bug was found.** This one looked where the first didn't, through callers that aren't committed:
+- 60,000 random entries on rulers that don't keep their columns, each for a terminal and in a
+  made-up proportional font. Widths, later stops, displaced pieces and every run of dots were
+  checked against the tickets and the notes.
+- Changes that shouldn't move any text, on the same entries: extra spaces, trailing tabs, CR LF,
+  other leaders and, where no stop is centered, a unit that's 10^13 times finer.
+- 20,000 random lists, fitted again after being reversed and repeated. Each got the same ruler.
+- 3,000 lists through a caller that's built for JavaScript. All were drawn as in a native build.
+- About 30 menus, indexes and programs, read by eye, and `stet release` on a clone, which passes.
+- Time, as one input doubles. Dots and odd text before a point grow in step. The worst case found
+  has 4,000 stops, and 1,333 crowded pieces before one of 8,000 words. It took 23 s, against 0.05 s
+  at an eighth of the size. README.md allows that growth, and no real page is like it.
+
+### For the owner to decide
+These go on from the five above. Again, each is allowed by the tickets or the notes, and the
+settings are the same.
+
+6. **With a fitted ruler, an ordinary title can stand among the prices, and be reported as
+   aligned.** A piece stays whole if one word is wider than the room left of the zone. That was
+   settled before rulers were fitted, and a fitted zone can take most of the page. Fit
+   "Wine⇥Glass⇥Bottle", "House red⇥6.50⇥24.00", "Rioja⇥⇥48.00 magnum" and
+   "Gewürztraminer 2019⇥⇥38.00" to width 40, with two decimal columns that have leaders. The zone is
+   28, and the year reads as the price of a glass. The only sign is that column 0 is cut.
+   ```
+   Wine  . . . . Glass . . Bottle
+   House red . . . . 6.50  . . 24.00
+   Rioja . . . . . . . . . . . 48.00 magnum
+   Gewürztraminer 2019 . . . . 38.00
+   ```
+   Without the first row, the zone is 20 and the title fits: "Glass" and "Bottle" count as all
+   before the point. Should only the long word enter the zone, or the span be reported?
+7. **One long word takes away the floors of all the other columns.** Fit
+   "Kindertotenlieder⇥Gustav Mahler⇥Voice" and "Note⇥See⇥example.org/tabs/and/leaders" to width 40,
+   with two left columns. The address doesn't fit either way, but column 0 loses its floor for it,
+   so the other entry's title sticks out and is parted from its composer:
+   ```
+   Kindertotenlieder
+                 Gustav Mahler Voice
+   Note          See
+               example.org/tabs/and/leaders
+   ```
+   With spaces for the slashes, the title fits its column. Should the widest floor go first?
+8. **A cell that holds only a no-break space isn't empty.** Tables that are copied from web pages
+   often have those. With ~ for U+00A0, fit "Part One: The Compositor's Tools⇥~⇥1", "9⇥The stick⇥4~"
+   and "10⇥Quads⇥~" to width 44, with a left column, and a right one of numbers with a leader. The
+   heading is measured, which moves the first stop from 4 to 31. The 4 is a cell out, and dots lead
+   to nothing. Every span is reported as aligned, and the cause can't be seen.
+   ```
+   Part One: The Compositor's
+     Tools                           . . . .  1
+   9                              The stick  4
+   10                             Quads  . .
+   ```
+   Should such spaces be dropped at the ends of a piece?
+9. **A size or a count before a price takes the decimal stop,** since the point is the first
+   number's. Under "4.50", "75cl 24.00" has its 75 where the price is read, and "2 for 5.00" its 2.
+   Likewise, with ':' as the decimal mark, a total of "1:02:30" has its hour under the minutes of
+   "15:20". All are reported as aligned. Should README.md warn of this, and show how to set `point`?
