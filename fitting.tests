@@ -179,6 +179,27 @@ test "long right-aligned text may leave the piece before it too little room" {
     """
 }
 
+test "one long word doesn't take the rest of its title among the prices" {
+  entries = entries_of([
+    "Wine\tGlass\tBottle",
+    "House red\t6.50\t24.00",
+    "Rioja\t\t48.00 magnum",
+    "Gewürztraminer 2019\t\t38.00",
+  ])
+
+  fitted = fit(entries, width: 40, [prices[0], prices[0]], numbers: 2)
+  expect fitted.summary() == "stops [19, 30], zone 28, cut [0]"
+  expect fitted.picture(entries) == """
+    Wine  . . . . Glass . . Bottle
+    House red . . . . 6.50  . . 24.00
+    Rioja . . . . . . . . . . . 48.00 magnum
+    Gewürztraminer
+      2019  . . . . . . . . . . 38.00
+    """
+  expect fitted.misfits(entries).map(span => (entries[3].text_of(span), span.fit))
+    == [("Gewürztraminer", Fit.too_wide)]
+}
+
 test "a list with no entries has a ruler" {
   expect fit([], width: 44, contents, numbers: 1).summary() == "stops [3, 44], zone 3, cut []"
 }

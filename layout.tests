@@ -115,6 +115,17 @@ test "a word that's wider than all the room left of the zone stays where it is" 
   expect picture(ruler, [text]) == "Input/output-and-buffering  12"
 }
 
+test "the rest of that word's piece wraps clear of the zone" {
+  ruler = page_with([Stop { at: 30, align: :right, has_leader: true }])
+  text = "Input/output-and-buffering 2\t12"
+  expect picture(ruler, [text]) == """
+    Input/output-and-buffering
+      2 . . . . . . . . . . . . 12
+    """
+  expect ruler.set(monospace.entry(text)).spans.map(span => span.fit)
+    == [:too_wide, :aligned, :aligned]
+}
+
 test "a number that doesn't fit keeps its stop, and is reported though it's under another column" {
   stops = [Stop { at: 18, align: :decimal }, Stop { at: 27, align: :decimal }]
   ruler = Ruler.new(width: 30, stops, number_zone: 15, gap: 1, grid: monospace.spaced_dots)
