@@ -218,13 +218,12 @@ spec fn own_stop_of(piece: Int, entry: Entry, ruler: Ruler) -> Stop {
   if 0 < piece <= ruler.stops.size { ruler.stops[piece - 1] } else { Stop { at: entry.indent } }
 }
 
-// Nothing in the numbers' column is text that could have been kept out of it.
+// The only text in the numbers' column is a single word that can't be kept out, and is reported.
 spec fn spares_zone(span: Span, entry: Entry, ruler: Ruler) -> Bool {
-  piece = entry.pieces.get(span.piece) else return false
   zone = ruler.width - ruler.number_zone
   span.x + span.width <= zone
     or not is_text_stop(own_stop_of(span.piece, entry, ruler), ruler)
-    or not are_within(piece.words, zone)
+    or (span.to == span.from + 1 and span.width > zone and span.fit is :too_wide)
 }
 
 // After the first tab, each piece's stop is to the right of those of all the pieces before it.
