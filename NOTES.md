@@ -22,8 +22,8 @@
 8. Dots fill the gap before each piece whose stop has a leader, if there's room, and no other gap.
 9. No line is skipped, and an entry whose pieces all fit at their stops takes one line.
 10. A terminal shows each word and dot in the cell that the layout gives it.
-11. Text at a stop that isn't for numbers never enters the zone, unless one of its words is wider
-    than all the room left of the zone.
+11. Text at a stop that isn't for numbers never enters the zone, except one word at a time that's
+    reported as too wide.
 12. After the first tab, each piece is set at a stop to the right of the stop of the piece before
     it.
 13. With a fitted ruler, every number in its list is whole, in the zone and aligned at its own stop,
@@ -39,9 +39,11 @@
   margins, it ends at or before the zone's edge. Otherwise it wraps, even if that costs lines. A
   word that doesn't fit at its place then has a line to itself, moves no further than it must, and
   is reported as shifted. This goes for a piece of one word, and for an entry's first piece.
-- A too-wide word may enter the zone, as long as it's reported. That's a word that's wider than all
-  the room left of the zone, in a piece that's wider than the page. If the page can hold the piece,
-  it stays whole instead, and is only reported if it's shifted.
+- A too-wide word may enter the zone, as long as it's reported. That's any word that's wider than
+  all the room left of the zone, unless it's in a number that stays whole. It has a line to itself,
+  from the left margin, and the rest of its piece wraps clear of the zone.
+- A word that has "a line to itself" shares it with no other word of its piece. Other pieces may
+  still stand on that line, if they're clear of it.
 - Unless a ruler keeps its columns, fewest lines decides between wrapping, a later stop and a new
   line, and a tie goes to wrapping. The choice is made piece by piece, and the whole entry isn't
   weighed.
@@ -89,8 +91,7 @@
   It has a line to itself, and is reported as shifted. Nothing else is moved for the next piece.
 - A word that still doesn't fit has a line to itself, and sticks out. The other lines wrap as usual.
 - A piece isn't wrapped for the next one if it's a number, or if its stop leaves no room before that
-  piece's place. Nor is one that stays whole because a word is wider than all the room left of the
-  zone, since wrapped text would then enter the zone (rule 3).
+  piece's place.
 - If a last line isn't clear of the next piece for one of those reasons, that piece starts a new
   line, at its own stop (rule 1).
 

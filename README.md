@@ -108,7 +108,7 @@ and that piece follows on the last line. A word gives up its hanging indent if i
 Pieces still never overlap. So the next piece starts a new line, at its own stop, if it isn't clear
 of a last line that can't make room for it:
 - One word that's wider than its column. The rest of its piece wraps as usual.
-- A number, or a piece that stays whole because a word is wider than all the room left of the zone.
+- A number.
 - A piece whose stop leaves no room before the next one, as when that's long and right-aligned.
 
 ## Fitting a ruler to a list
@@ -220,9 +220,9 @@ them can't follow, none moves, and the choice is between wrapping and a new line
 A stop is for numbers if it's a decimal stop, or is in the zone or on its edge. No piece moves to or
 from such a stop, so make the zone cover all of your columns of numbers.
 
-A piece stays whole, and may enter the zone, if the page can hold it and wrapping won't do:
-- Its stop is for numbers, and isn't a right stop on the zone's edge.
-- Or one of its words is wider than all the room left of the zone.
+A piece stays whole, and may enter the zone, if the page can hold it, and its stop is for numbers
+and isn't a right stop on the zone's edge. In any other piece, a word that's wider than all the room
+left of the zone has a line to itself, and is reported. The rest wraps clear of the zone.
 
 Other text whose first word doesn't fit at its stop stays whole if, shifted just inside the margins,
 it ends by the zone's edge. If columns are kept, it has to be clear of the next piece too. Otherwise
@@ -232,17 +232,17 @@ it wraps, and that word is shifted, with a line to itself.
 |-|-|
 | `:aligned` | It's exactly at its stop, or at the hanging indent. |
 | `:shifted` | It was moved to stay inside the margins or out of the zone, or it gave up some of its hanging indent to keep to its column. |
-| `:too_wide` | It's one word that's wider than the room left of the zone, from a piece that's wider than the page. It starts at the left margin, and may cross the right one. |
+| `:too_wide` | It's one word that's wider than the room left of the zone, and isn't in a number that stays whole. It starts at the left margin, and may cross the right one. |
 
 ## What's proved
 These hold for `Ruler.set`, with every ruler and entry. rules.stet has their exact terms.
 - Pieces never overlap, and those on one line are at least `gap` apart.
 - No piece crosses a margin, except a word that's reported as too wide. A word is only reported in
   the case that the table gives.
-- Text at a stop that isn't for numbers never enters the zone, unless one of its words is wider than
-  all the room left of the zone.
-- The two kinds of piece that may enter the zone, under "How an entry is set", always stay whole.
-  Nothing else enters it, apart from a word that's reported as too wide.
+- Text at a stop that isn't for numbers never enters the zone, except one word at a time that's
+  reported as too wide.
+- A piece that may enter the zone, under "How an entry is set", always stays whole. Nothing else
+  enters it, apart from such a word.
 - Text whose first word doesn't fit at its stop stays whole if, once shifted, it ends by the zone's
   edge. For a ruler that keeps its columns, this rule is only tested.
 - After the first tab, each piece is set at a stop to the right of the stop of the piece before it.

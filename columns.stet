@@ -47,14 +47,11 @@ fn Ruler.rows_before(self, piece: Piece, stop: Stop, limit: Int) -> List<Row> {
   run_on = @rows(piece, stop)
   if limit >= @zone_start() or run_on.all(row => row.end() <= limit) { return run_on }
 
-  // A piece that has to enter the zone may only do so whole.
-  is_in_zone = run_on.size == 1 and run_on[0].end() > @zone_start()
   has_room = stop.at < limit or (stop.at == limit and stop.align is :right)
-  if @is_for_numbers(stop) or is_in_zone or not has_room { return run_on }
+  if @is_for_numbers(stop) or not has_room { return run_on }
 
   prove not stays_whole(piece, stop, self) and is_text_stop(stop, self) and fits_at(stop, 0, limit)
   wrapped = @wrapped(piece, stop, Length(limit))
-  prove every row in wrapped { row.width <= @zone_start() or width_of(piece.words) > @width }
   prove every row in wrapped { is_sound(@kept_at_stop(row, stop), piece, stop, self) }
   prove every row in wrapped {
     makes_room(@kept_at_stop(row, stop), piece, stop, self, limit)

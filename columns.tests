@@ -119,14 +119,16 @@ test "a word that sticks out still stays out of the zone" {
     """
 }
 
-test "a piece that has to enter the zone stays whole, unless it's wider than the page" {
+test "a word that has to enter the zone does so alone, whether or not the page can hold its piece" {
   word = "x".repeat(37)
   expect kept(program(), ["a {word}\tAnon", "see {word} too\tAnon"]) == """
-    a {word}
+    a
+    {word}
                     Anon
     see
     {word}
       too           Anon
+    too_wide: {word}
     too_wide: {word}
     """
 }

@@ -108,10 +108,10 @@ test "text that's shifted stays whole if it's clear of the zone" {
   expect picture(ruler, [text]) == "Appendix A    Tables  . .  214"
 }
 
-test "a word that's wider than all the room left of the zone stays where it is" {
+test "a word that's wider than all the room left of the zone is reported, even if it's alone" {
   ruler = page_with([Stop { at: 30, align: :right, has_leader: true }])
   text = "Input/output-and-buffering\t12"
-  expect shifted_in(ruler, text) == []
+  expect ruler.set(monospace.entry(text)).spans.map(span => span.fit) == [:too_wide, :aligned]
   expect picture(ruler, [text]) == "Input/output-and-buffering  12"
 }
 

@@ -20,13 +20,17 @@ test "only the line that has the number has dots" {
     "1\tThe long way round the world\t7",
     "2\t{"x".repeat(25)}\t9",
     "3\t{"x".repeat(26)}\t9",
+    "4\t{"x".repeat(29)}\t9",
   ]
   expect picture(dotted_contents(), entries) == """
     1   The long way round
           the world . . . . . .  7
     2
     xxxxxxxxxxxxxxxxxxxxxxxxx    9
-    3   xxxxxxxxxxxxxxxxxxxxxxxxxx
+    3
+    xxxxxxxxxxxxxxxxxxxxxxxxxx   9
+    4
+    xxxxxxxxxxxxxxxxxxxxxxxxxxxxx
           . . . . . . . . . . .  9
     """
 }

@@ -74,7 +74,6 @@ fn alone(ruler: Ruler, piece: Piece, stop: Stop) -> List<Line> {
   whole = whole_line(ruler, piece, stop)
   ends_on_edge = stop.at == text_end(ruler) and stop.align == :right
   stays_whole = (not is_for_text(ruler, stop) and not ends_on_edge)
-    or piece.words.any(word => word.width > text_end(ruler))
     or (lines[0].fit != :aligned and whole.x + whole.width <= text_end(ruler))
   if stays_whole and whole.fit != :too_wide { [whole] } else { lines }
 }
@@ -168,11 +167,7 @@ fn kept_lines(ruler: Ruler, stops: [Stop], pieces: [Piece], n: Size) -> List<Lin
   end = kept_lines(ruler, stops, pieces, n + 1 + skipped)[0].x - ruler.gap
   is_too_long = own_lines.any(line => line.x + line.width > end)
   has_room = if stop.align == :right { stop.at <= end } else { stop.at < end }
-  stays_whole = piece.words.any(word => word.width > text_end(ruler))
-    and width_of(piece, 0, piece.words.size) <= ruler.width
-  if not is_too_long or not has_room or stays_whole or not is_for_text(ruler, stop) {
-    return own_lines
-  }
+  if not is_too_long or not has_room or not is_for_text(ruler, stop) { return own_lines }
 
   var lines = List<Line>(), from: Size = 0
   while from < piece.words.size {

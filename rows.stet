@@ -5,8 +5,8 @@ part of tabstops
 // - `:aligned`: It's exactly where its stop, and any hanging indent, put it.
 // - `:shifted`: It had to leave that place to stay inside the margins or out of the number zone,
 //   or it gave up some of its hanging indent to keep to its column.
-// - `:too_wide`: It's one word that's wider than all the room left of the zone, from a piece that's
-//   wider than the page. It starts at the left margin, and may cross the right one.
+// - `:too_wide`: It's one word that's wider than all the room left of the zone, and isn't in a
+//   number that stays whole. It starts at the left margin, and may cross the right one.
 pub type Fit = aligned | shifted | too_wide
 
 // The words `from..to` of a piece, which share a line.
@@ -14,9 +14,8 @@ data Row { from: Size, to: Size, x: Length, width: Length, fit: Fit }
 
 fn Row.end(self) -> Int { @x + @width }
 
-// Wraps a piece clear of the number zone, if it can then start at its stop and no word is too wide.
-// Otherwise it's left whole where the page can hold it, which is how a number gets into the zone.
-// Text that would then enter the zone wraps after all, unless no wrapping could keep it out.
+// A number is left whole where the page can hold it, which is how it gets into the zone. All else
+// wraps clear of the zone, unless it can't start at its stop, and is clear of the zone when whole.
 fn Ruler.rows(self, piece: Piece, stop: Stop) -> List<Row> {
   require not piece.is_empty()
   claim hold_words(result, piece.words.size)
@@ -26,15 +25,16 @@ fn Ruler.rows(self, piece: Piece, stop: Stop) -> List<Row> {
     result.size == 1 and is_whole_at(result[0], piece, stop)
   }
 
-  // On the zone's edge only a right stop has room, though a word of no width would fit at any.
-  has_room = stop.at < @zone_start() or stop.align is :right
+  // A right stop on the zone's edge has all of its room outside the zone.
+  ends_on_edge = stop.align is :right and stop.at == @zone_start()
+  may_enter_zone = @is_for_numbers(stop) and not ends_on_edge
+  if may_enter_zone and @whole(piece, stop) is some(number) { return [number] }
+
   wrapped = @wrapped(piece, stop, @zone_start())
-  has_wide_word = wrapped.any(row => row.fit is :too_wide)
-  if has_room and wrapped[0].fit is :aligned and not has_wide_word { return wrapped }
+  if wrapped[0].fit is :aligned { return wrapped }
 
   whole = @whole(piece, stop) else return wrapped
-  may_enter_zone = @is_for_numbers(stop) or has_wide_word
-  if may_enter_zone or whole.end() <= @zone_start() { [whole] } else { wrapped }
+  if whole.end() <= @zone_start() { [whole] } else { wrapped }
 }
 
 // Sets a piece on one line. Returns none if it's wider than the page.
@@ -45,7 +45,7 @@ fn Ruler.whole(self, piece: Piece, stop: Stop) -> Row? {
     is_whole(row, piece)
       and is_measured(row, piece)
       and row.fit is not :too_wide
-      and keeps_margin(row, piece, self)
+      and keeps_margin(row, self)
       and row.x == max(0, min(place_of(piece, stop), @width - row.width))
       and (row.fit is :aligned) == (row.x == place_of(piece, stop))
   }
@@ -66,7 +66,6 @@ fn Ruler.wrapped(self, piece: Piece, stop: Stop, limit: Length) -> List<Row> {
     every row in result { row.fit is :aligned or row.to == row.from + 1 }
   }
 
-  claim are_within(piece.words, limit) == every row in result { row.fit is not :too_wide }
   claim if piece.words.size > 0 and fits_at(stop, width_of(piece.words), limit) { result.size == 1 }
   claim if result.size > 0 and (stop.at < limit or stop.align is :right) {
     (result[0].fit is :aligned) == fits_at(stop, piece.words[0].width, limit)

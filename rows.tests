@@ -69,8 +69,19 @@ test "such text stays whole if it then ends by the zone's edge" {
   expect rows_at(2, align, "aaaaaaaa bbbbbb c")[0] == (0, "aaaaaaaa", :shifted)
 }
 
-test "a piece that can't wrap clear of the zone isn't wrapped if the page can hold it" {
-  expect rows_at(0, :left, "a bbbbbbbbbbbbbbbbb") == [(0, "a bbbbbbbbbbbbbbbbb", :aligned)]
+test "a word that can't keep out of the zone leaves its piece, even if the page could hold that" {
+  long = "x".repeat(17)
+  expect rows_at(0, :left, "a {long}") == [(0, "a", :aligned), (0, long, :too_wide)]
+  expect rows_at(8, :center, "{long} a") == [(0, long, :too_wide), (8, "a", :aligned)]
+  expect rows_at(16, :right, "{long} a") == [(0, long, :too_wide), (15, "a", :aligned)]
+}
+
+test "a number with such a word still stays whole" {
+  number = "{"1".repeat(17)} a"
+  expect rows_at(20, :right, number) == [(1, number, :aligned)]
+  expect rows_at(17, :right, number) == [(0, number, :shifted)]
+  expect rows_at(16, :left, number) == [(1, number, :shifted)]
+  expect rows_at(12, :decimal, number) == [(0, number, :shifted)]
 }
 
 test "a piece that's wider than the page wraps clear of the zone, whatever its stop" {
@@ -81,7 +92,7 @@ test "a piece that's wider than the page wraps clear of the zone, whatever its s
 }
 
 test "only the word that's too wide is reported" {
-  expect rows_at(4, :left, "x".repeat(20)) == [(0, "x".repeat(20), :shifted)]
+  expect rows_at(4, :left, "x".repeat(20)) == [(0, "x".repeat(20), :too_wide)]
   expect rows_at(4, :left, "x".repeat(21)) == [(0, "x".repeat(21), :too_wide)]
   expect rows_at(4, :left, "see {"x".repeat(17)} too")
     == [(4, "see", :aligned), (0, "x".repeat(17), :too_wide), (6, "too", :aligned)]

@@ -17,12 +17,9 @@ spec fn is_measured(row: Row, piece: Piece) -> Bool {
 
 // Only a word that can't be helped is reported, and all else stays inside the margin. The left
 // margin is kept by the type of x.
-spec fn keeps_margin(row: Row, piece: Piece, ruler: Ruler) -> Bool {
+spec fn keeps_margin(row: Row, ruler: Ruler) -> Bool {
   if row.fit is :too_wide {
-    row.to == row.from + 1
-      and row.x == 0
-      and row.width > ruler.width - ruler.number_zone
-      and width_of(piece.words) > ruler.width
+    row.to == row.from + 1 and row.x == 0 and row.width > ruler.width - ruler.number_zone
   } else {
     row.x + row.width <= ruler.width
   }
@@ -45,20 +42,17 @@ spec fn stays_whole(piece: Piece, stop: Stop, ruler: Ruler) -> Bool {
   zone = ruler.width - ruler.number_zone
   width = width_of(piece.words)
   if piece.words.size == 0 or width > ruler.width { return false }
-  if not are_within(piece.words, zone) { return true }
+  if not is_text_stop(stop, ruler) { return stop.align is not :right or stop.at > zone }
 
   end_inside_margins = min(max(place_of(piece, stop), 0) + width, ruler.width)
   not fits_at(stop, piece.words[0].width, zone)
-    and (not is_text_stop(stop, ruler) or (end_inside_margins <= zone and not ruler.keeps_columns))
-}
-
-spec fn are_within(words: [Word], limit: Int) -> Bool {
-  every word in words { word.width <= limit }
+    and end_inside_margins <= zone
+    and not ruler.keeps_columns
 }
 
 // Only such a piece enters the zone, apart from a word that's reported.
 spec fn keeps_zone(row: Row, piece: Piece, stop: Stop, ruler: Ruler) -> Bool {
-  if stays_whole(piece, stop, ruler) { return is_whole(row, piece) }
+  if stays_whole(piece, stop, ruler) { return is_whole(row, piece) and row.fit is not :too_wide }
   row.fit is :too_wide or row.x + row.width <= ruler.width - ruler.number_zone
 }
 
@@ -117,7 +111,7 @@ spec fn has_true_fit(row: Row, piece: Piece, stop: Stop, ruler: Ruler) -> Bool {
 
 spec fn is_sound(row: Row, piece: Piece, stop: Stop, ruler: Ruler) -> Bool {
   is_measured(row, piece)
-    and keeps_margin(row, piece, ruler)
+    and keeps_margin(row, ruler)
     and keeps_zone(row, piece, stop, ruler)
     and has_true_fit(row, piece, stop, ruler)
 }
