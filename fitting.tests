@@ -167,6 +167,85 @@ test "a heading runs on, while other text wraps in its column" {
     """
 }
 
+test "right-aligned text wraps in its column, and leaves the piece before it its room" {
+  entries = entries_of([
+    "Rosencrantz and Guildenstern\tMaria Fernandez and Christopher Lee",
+    "Hamlet\tJo Li",
+  ])
+
+  fitted = fit(entries, width: 44, [Column { align: :right, has_leader: true }], numbers: 0)
+  expect fitted.summary() == "stops [44], zone 0, cut [0, 1]"
+  expect fitted.misfits(entries).is_empty()
+  expect fitted.picture(entries) == """
+    Rosencrantz and
+      Guildenstern  . . . .  Maria Fernandez and
+                                 Christopher Lee
+    Hamlet  . . . . . . . . . . . . . . .  Jo Li
+    """
+}
+
+test "it wraps there even if the column before it is empty" {
+  entries = entries_of([
+    "Syrinx\t\tThe Northern Chamber Ensemble\t3",
+    "Songs of a Wayfarer\tMahler\tStrings\t17",
+  ])
+
+  right = Column { align: :right }
+  fitted = fit(entries, width: 44, [Column {}, right, right], numbers: 1)
+  expect fitted.summary() == "stops [17, 40, 44], zone 4, cut [0, 2]"
+  expect fitted.misfits(entries).is_empty()
+  expect fitted.picture(entries) == """
+    Syrinx                      The Northern
+                                     Chamber
+                                    Ensemble   3
+    Songs of a
+      Wayfarer       Mahler          Strings  17
+    """
+}
+
+test "centered text wraps in its column" {
+  entries = entries_of([
+    "Pictures at an Exhibition\tModest Mussorgsky, orchestrated by Maurice Ravel\t\t33",
+    "Air\tBach\tThe Northern Ensemble\t5",
+  ])
+
+  columns = [Column { align: :center }, Column {}, Column { align: :right }]
+  fitted = fit(entries, width: 50, columns, numbers: 1)
+  expect fitted.summary() == "stops [23, 32, 50], zone 4, cut [0, 1, 2]"
+  expect fitted.misfits(entries).is_empty()
+  expect fitted.picture(entries) == """
+    Pictures at an
+      Exhibition        Modest
+                      Mussorgsky,
+                    orchestrated by
+                     Maurice Ravel                  33
+    Air                  Bach       The Northern
+                                      Ensemble       5
+    """
+}
+
+test "a word that's wider than its column stays at its stop, and takes no other word with it" {
+  entries = entries_of(["Note 1\tSee example.org/tabs/and/leaders"])
+  fitted = fit(entries, width: 32, [Column { align: :right }], numbers: 0)
+  expect fitted.summary() == "stops [32], zone 0, cut [1]"
+  expect fitted.misfits(entries).is_empty()
+  expect fitted.picture(entries) == """
+    Note 1                       See
+        example.org/tabs/and/leaders
+    """
+}
+
+test "shifted text doesn't stay whole if it would start left of its column" {
+  entries = entries_of(["[1]\texample.org/tabs/and/leaders p.4"])
+  fitted = fit(entries, width: 32, [Column {}], numbers: 0)
+  expect fitted.summary() == "stops [5], zone 0, cut [1]"
+  expect fitted.misfits(entries).map(span => (span.to, span.x, span.fit)) == [(1, 4, Fit.shifted)]
+  expect fitted.picture(entries) == """
+    [1] example.org/tabs/and/leaders
+           p.4
+    """
+}
+
 // NOTES.md asks whether this is wanted.
 test "long right-aligned text may leave the piece before it too little room" {
   entries = entries_of(["Lord Polonius\tplayed on Mondays by Jo Li Wong"])
