@@ -64,6 +64,8 @@ pub fn Ruler.fit(
       and result.ruler.hang == hang
       and result.ruler.keeps_columns
       and are_stops_for(result.ruler.stops, every_column)
+      and result.ruler.text_bands.size == text_count
+      and are_spaced(result.ruler.text_bands, gutter)
   }
 
   claim if succeeds {
@@ -112,7 +114,8 @@ pub fn Ruler.fit(
   widths = shares + needs[texts..].map(need => Length(need.width()))
   bands = side_by_side(widths, gutter, spare: room - shares.sum(), all[..texts])
   stops = stops_in(bands, all, needs)
-  ruler = Ruler { width, stops, number_zone, gap, grid, hang, keeps_columns: true }
+  text_bands = bands[..texts]
+  ruler = Ruler { width, stops, number_zone, gap, grid, hang, keeps_columns: true, text_bands }
 
   // proofs/bands.stet has the argument. These steps show that it applies to every entry.
   prove is_laid_out(ruler, bands, needs, all, texts, gutter)
@@ -156,9 +159,6 @@ fn zone_for(numbers: [Need], gutter: Length) -> Length? {
   for need in numbers { zone = try Length.of(zone + gutter + need.width()) }
   zone
 }
-
-// The part of the page that one column takes.
-data Band { left: Length, right: Length }
 
 // Places columns of these widths from the left margin, and gives the spare room to the text.
 fn side_by_side(widths: [Length], gutter: Length, spare: Length, texts: [Column]) -> List<Band> {

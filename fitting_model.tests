@@ -2,7 +2,7 @@
 // that must always hold are also checked here, on the layouts that each fitted ruler gives.
 
 import random
-import ./tabstops { Align, Column, Entry, FitError, Fitted, Grid, Piece, Ruler, Stop, Word }
+import ./tabstops { Align, Band, Column, Entry, FitError, Fitted, Grid, Piece, Ruler, Stop, Word }
 
 data Job {
   entries: List<Entry>,
@@ -80,7 +80,10 @@ fn cut_down(texts: [Measure], room: Int, edit seen: Set<Text>) -> List<Int> {
   shares
 }
 
-fn Job.plain_fit(self, edit seen: Set<Text>) -> Fitted {
+// What fitting works out. The rest of a ruler is as it was given.
+data Plan { stops: List<Stop>, text_bands: List<Band>, number_zone: Int, cut_columns: List<Size> }
+
+fn Job.plain_fit(self, edit seen: Set<Text>) -> Plan {
   if @gutter == 0 or @gutter < @gap { fail FitError.gutter_too_small }
   if @numbers > @columns.size { fail FitError.too_many_number_columns }
   for n in 0..=@last_text() {
@@ -112,7 +115,7 @@ fn Job.plain_fit(self, edit seen: Set<Text>) -> Fitted {
     seen.add(if with_leader == 0 { "widened" } else { "before a leader" })
   }
 
-  var stops = List<Stop>(), right = @width
+  var stops = List<Stop>(), text_bands = List<Band>(), right = @width
   for n in reverse 1..measures.size {
     Column { align, has_leader } = @column(n)
     width = widths.get(n) else measures[n].need
@@ -124,13 +127,13 @@ fn Job.plain_fit(self, edit seen: Set<Text>) -> Fitted {
     }
 
     stops.insert(0, Stop { at, align, has_leader })
+    if n < texts.size { text_bands.insert(0, Band { left: right - width, right }) }
     right -= width + @gutter + if n == with_leader { spare } else { 0 }
   }
 
   expect right == widths[0]
-  zone = for_numbers + @numbers * @gutter
-  ruler = Ruler.new(@width, stops, zone, @gap, grid, @hang, keeps_columns: true)
-  Fitted { ruler, cut_columns }
+  text_bands.insert(0, Band { left: 0, right })
+  Plan { stops, text_bands, number_zone: for_numbers + @numbers * @gutter, cut_columns }
 }
 
 fn random_piece(edit rng: random.Rng) -> Piece {
@@ -180,7 +183,11 @@ test "fitted rulers and refusals match the plain version" {
       panic("it should have been refused: {wanted}")
     }
 
-    expect job.fit() == expected
+    Fitted { ruler, cut_columns } = job.fit()
+    Ruler { width, stops, number_zone, gap, hang, keeps_columns, text_bands, .. } = ruler
+    expect Plan { stops, text_bands, number_zone, cut_columns } == expected
+    expect width == job.width and gap == job.gap and ruler.grid == grid and hang == job.hang
+    expect keeps_columns
   }
 
   // Otherwise the inputs are too tame to show much.

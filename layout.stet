@@ -62,6 +62,10 @@ pub fn Ruler.set(self, entry: Entry) -> Layout fails NoStop {
     every span in result.spans { spares_zone(span, entry, self) }
   }
 
+  claim if succeeds {
+    every span in result.spans { starts_in_column(span, self) }
+  }
+
   claim if succeeds and @keeps_columns { are_at_own_stops(result.spans, entry, self) }
   claim if succeeds and @keeps_columns { wrap_in_columns(result.spans, entry, self) }
   claim if succeeds {

@@ -6,6 +6,9 @@ pub type Align = left | right | center | decimal
 // If a stop has a leader, dots fill the gap before its piece.
 pub data Stop { at: Length, align: Align = :left, has_leader: Bool = false }
 
+// The part of the page that one column takes.
+pub data Band { left: Length, right: Length }
+
 // The left margin is at 0, and the right one is at `width`.
 pub type Ruler {
   pub readonly width: Length,
@@ -19,8 +22,12 @@ pub type Ruler {
   pub readonly hang: Length,
   // Whether long text always wraps before the next piece, even where moving that would save lines.
   pub readonly keeps_columns: Bool,
+  // Where a fitted ruler's text columns are, from column 0 on. One that's made by hand has none.
+  pub readonly text_bands: List<Band>,
 } where number_zone <= width and 0 < grid.dot_width <= grid.pitch
   claim are_in_order(@stops, @width)
+  claim hold_stops(@text_bands, @stops, @width - @number_zone)
+  claim @keeps_columns or @text_bands.is_empty()
 
 // A number in one of these cases is the index of the stop that's at fault.
 pub type RulerError =
@@ -63,6 +70,7 @@ pub fn Ruler.new(
       and result.grid == grid
       and result.hang == hang
       and result.keeps_columns == keeps_columns
+      and result.text_bands.is_empty()
   }
 
   if number_zone > width { fail :zone_wider_than_page }
@@ -72,7 +80,7 @@ pub fn Ruler.new(
     if index > 0 and stop.at <= stops[index - 1].at { fail :stop_out_of_order(index) }
   }
 
-  Ruler { width, stops, number_zone, gap, grid, hang, keeps_columns }
+  Ruler { width, stops, number_zone, gap, grid, hang, keeps_columns, text_bands: [] }
 }
 
 // Where the number zone begins.

@@ -178,6 +178,24 @@ spec fn are_in_order(stops: [Stop], width: Int) -> Bool {
   }
 }
 
+// The text columns lie left of the zone. Column 0 starts at the margin, and each of the others has
+// its stop on one of its edges or in its middle.
+spec fn hold_stops(bands: [Band], stops: [Stop], zone: Int) -> Bool {
+  bands.size <= stops.size + 1 and every n, band in bands {
+    band.left < band.right <= zone
+      and if n == 0 { band.left == 0 } else { holds_stop(band, stops[n - 1]) }
+  }
+}
+
+spec fn holds_stop(band: Band, stop: Stop) -> Bool {
+  match stop.align {
+    :left => stop.at == band.left
+    :right => stop.at == band.right
+    :center => stop.at == (band.left + band.right) / 2
+    :decimal => false
+  }
+}
+
 spec fn is_text_stop(stop: Stop, ruler: Ruler) -> Bool {
   stop.at < ruler.width - ruler.number_zone and stop.align is not :decimal
 }
@@ -218,6 +236,12 @@ spec fn spares_zone(span: Span, entry: Entry, ruler: Ruler) -> Bool {
   span.x + span.width <= zone
     or not is_text_stop(own_stop_of(span.piece, entry, ruler), ruler)
     or (span.to == span.from + 1 and span.width > zone and span.fit is :too_wide)
+}
+
+// No text stands left of its fitted column, apart from one word that's wider than the column.
+spec fn starts_in_column(span: Span, ruler: Ruler) -> Bool {
+  band = ruler.text_bands.get(span.piece) else return true
+  span.x >= band.left or (span.to == span.from + 1 and span.width > band.right - band.left)
 }
 
 // After the first tab, each piece's stop is to the right of those of all the pieces before it.
