@@ -1,14 +1,7 @@
 # Notes
 
 ## Open questions
-- When a ruler keeps its columns, what should become of a word that's wider than its column? It
-  can't both stand at its stop and end before the next piece. Today it stays at its stop and sticks
-  out, and if it's on the last line, the next piece starts a new one so that they don't overlap.
-  With left stops at 16 and 26, "Scheherazade⇥Rimsky-Korsakov⇥Strings" takes two lines. Moving the
-  word left would often save that line, but would put it under another column.
-- Should right-aligned and centered text also keep out of the columns to its left? Today it only
-  wraps for the left margin, the zone and the next piece. So if it's long, even with a fitted ruler,
-  it squeezes the piece before it, or leaves that piece no room and starts a new line.
+None.
 
 ## Rules that must always hold
 1. Pieces never overlap.
@@ -20,7 +13,8 @@
 6. A piece is aligned at its stop, or else the layout says that it isn't.
 7. A number never takes another stop.
 8. Dots fill the gap before each piece whose stop has a leader, if there's room, and no other gap.
-9. No line is skipped, and an entry whose pieces all fit at their stops takes one line.
+9. No line is skipped, and an entry whose pieces all fit at their stops takes one line. With a
+   fitted ruler, text doesn't fit if it would start left of its column.
 10. A terminal shows each word and dot in the cell that the layout gives it.
 11. Text at a stop that isn't for numbers never enters the zone, except one word at a time that's
     reported as too wide.
@@ -33,12 +27,15 @@
 15. When a ruler keeps its columns, every piece is set at its own stop. A fitted ruler always does.
 16. A ruler that's made by hand keeps its columns only if it's asked to. Otherwise none of the rules
     for keeping them touches its layouts.
+17. With a fitted ruler, no line of text starts left of its column, unless it's one word that's
+    wider than the column.
 
 ## Other rules
 - Text whose first word doesn't fit at its stop stays whole only if, shifted just inside the
-  margins, it ends at or before the zone's edge. Otherwise it wraps, even if that costs lines. A
-  word that doesn't fit at its place then has a line to itself, moves no further than it must, and
-  is reported as shifted. This goes for a piece of one word, and for an entry's first piece.
+  margins, it ends at or before the zone's edge, and doesn't start left of its fitted column.
+  Otherwise it wraps, even if that costs lines. A word that doesn't fit at its place then has a line
+  to itself, moves no further than it must, and is reported as shifted. This goes for a piece of one
+  word, and for an entry's first piece.
 - A too-wide word may enter the zone, as long as it's reported. That's any word that's wider than
   all the room left of the zone, unless it's in a number that stays whole. It has a line to itself,
   from the left margin, and the rest of its piece wraps clear of the zone.
@@ -89,7 +86,12 @@
   been wrapped itself.
 - A word that only fits its column without all of its hanging indent gives up as much as it must.
   It has a line to itself, and is reported as shifted. Nothing else is moved for the next piece.
-- A word that still doesn't fit has a line to itself, and sticks out. The other lines wrap as usual.
+- A word that's wider than its column has a line to itself, and sticks out. It stays at its stop,
+  and gives way only to the margins and the zone. The other lines wrap as usual.
+- With a fitted ruler, text also wraps at its column's left edge, even if the column before is
+  empty, or the entry wasn't in the list. Numbers, and rulers that are made by hand, have no edges.
+- Spare room in front of a column isn't part of it, but spare room that widens it is. Column 0
+  starts at the left margin, whatever an entry's indent.
 - A piece isn't wrapped for the next one if it's a number, or if its stop leaves no room before that
   piece's place.
 - If a last line isn't clear of the next piece for one of those reasons, that piece starts a new

@@ -164,7 +164,10 @@ in front of the first text column with a leader, or else widens the last text co
 short, the wider text columns are cut to one width, but none below what its longest word needs,
 unless the page can't hold all of those words. NOTES.md has the exact rules.
 
-A fitted ruler always keeps its columns.
+A fitted ruler always keeps its columns, and its `text_bands` say where the text columns are. Text
+wraps so that no line starts left of its column, even if the column before is empty. A word that's
+too wide for that has a line to itself. It stays at its stop, and gives way only to the margins and
+the zone. A ruler that's made by hand has no such edges.
 
 | `FitError` | What's wrong |
 |-|-|
@@ -206,9 +209,10 @@ out of place: 24.00 magnum
 The first piece starts at the entry's indent. The piece after the first tab belongs to the first
 stop, and so on. An empty piece skips a stop. If a piece has no stop, `set` fails with `NoStop`.
 
-A piece wraps between words when it would cross the left margin or enter the number zone. If it's
-too long for the piece after it, and the ruler doesn't keep its columns, there are three ways out.
-The one that takes the fewest lines is chosen, piece by piece, and a tie goes to the first:
+A piece wraps between words when it would cross the left margin, start left of its fitted column or
+enter the number zone. If it's too long for the piece after it, and the ruler doesn't keep its
+columns, there are three ways out. The one that takes the fewest lines is chosen, piece by piece,
+and a tie goes to the first:
 1. **Wrap** before the next piece's place. The next piece follows on the last line.
 2. **The next piece takes a later stop,** if it fits there whole and the entry has one to spare.
 3. **The next piece goes to a new line,** at its own stop.
@@ -225,8 +229,9 @@ and isn't a right stop on the zone's edge. In any other piece, a word that's wid
 left of the zone has a line to itself, and is reported. The rest wraps clear of the zone.
 
 Other text whose first word doesn't fit at its stop stays whole if, shifted just inside the margins,
-it ends by the zone's edge. If columns are kept, it has to be clear of the next piece too. Otherwise
-it wraps, and that word is shifted, with a line to itself.
+it ends by the zone's edge. If columns are kept, it has to be clear of the next piece too, and with a
+fitted ruler it mustn't start left of its column. Otherwise it wraps, and that word is shifted, with
+a line to itself.
 
 | A span's `fit` | What it means |
 |-|-|
@@ -252,7 +257,10 @@ These hold for `Ruler.set`, with every ruler and entry. rules.stet has their exa
   whole, out of the zone. If columns are kept, a word may instead give up just enough of its hanging
   indent to be clear of the next piece.
 - A piece whose stop is for numbers keeps that stop, and no other piece takes it. If it fits there
-  between the margins, it's whole and exactly aligned, whatever else is in the entry.
+  between the margins, it's whole and exactly aligned, whatever else is in the entry. But fitted
+  text at a right stop on the zone's edge has to fit its column too.
+- With a fitted ruler, no line of text starts left of its column, as `text_bands` gives it, unless
+  it's one word that's wider than the column.
 - A piece only takes a later stop if it would fit there whole, without entering the zone.
 - If the ruler keeps its columns, every piece is set at its own stop. Apart from the three cases
   under "Keeping columns", each of its lines also ends at least `gap` before the start of the next
@@ -261,7 +269,7 @@ These hold for `Ruler.set`, with every ruler and entry. rules.stet has their exa
   piece only starts a new line if, where it's put, it wouldn't be clear of the one before it.
 - An entry that fits takes one line, with every piece aligned at its own stop. It fits if each piece
   would then be inside the margins, at least `gap` to the right of the one before, and out of the
-  zone unless its stop is for numbers.
+  zone unless its stop is for numbers, and if no text would start left of its fitted column.
 - Every dot is on the grid, inside the margins, and at least `gap` from each piece on its line.
 - There's one run of dots before each piece that's set at a stop with a leader, on its first line,
   if the gap has room for `min_dots`. It fills that gap, with no room for another dot at either end.
@@ -280,6 +288,8 @@ promises.stet.
   needs.
 - The ruler has the given width, gap, grid and hang, and a stop for each tab with its column's
   alignment and leader. Its zone is just what the number columns need, with their gutters.
+- It has a band for each text column. They start at the left margin, are at least a gutter apart and
+  end by the zone, and each stop is on its band's left or right edge, or in its middle.
 - It refuses in just the cases that its table gives. If all that's wrong is a narrow page, it gives
   the least width that would do, or none if that's over 2^60. It never panics, and it always ends.
 
@@ -288,8 +298,9 @@ promises.stet.
 `monospace.lines` always ends, and never panics if its dot is as wide as the grid's.
 
 **"Set at a stop" says which stop a piece gets, and not where it's drawn.** A span that isn't
-`:aligned` may stand under another column, even if columns are kept, and so may long right-aligned
-or centered text. That text is wrapped where it can be, instead of shifted, is only tested.
+`:aligned` may stand under another column, even if columns are kept, and so may a word that's wider
+than its column. With a ruler that's made by hand, so may any long right-aligned or centered text.
+That text is wrapped where it can be, instead of shifted, is only tested.
 
 The proofs take an entry's widths and points as given, and say nothing about the text that's drawn.
 They assume that memory doesn't run out, and a terminal line needs some for each of its cells.
@@ -301,10 +312,11 @@ They assume that memory doesn't run out, and a terminal line needs some for each
   80,000 combinations of stops and pieces on a tiny page.
 - If columns are kept, that each line holds as many words as will fit, and that a piece that's clear
   of the next one is left as it is, even if it's shifted. Whole layouts are compared with a plain
-  version, on another 10,000 random entries and on the same tiny page.
+  version, on another 10,000 random entries, on the same tiny page, and with the rulers that are
+  fitted to thousands of random lists.
 - How a fitted ruler shares out the page: the floors, the common width, which columns are cut,
-  where spare room goes, and so exactly where each stop is. Rulers and refusals are compared with a
-  slow, plain version on 20,000 random lists.
+  where spare room goes, and so exactly where each band and stop is. Rulers and refusals are
+  compared with a slow, plain version on 20,000 random lists.
 - How text is split and measured, and where a number's point is. Generated prices are checked to
   have their decimal mark drawn in the stop's cell. The point is also checked after any text, before
   a second number, and in ten notations.

@@ -138,7 +138,7 @@ fn Ruler.is_for_numbers(self, stop: Stop) -> Bool {
 spec fn fits_after(taken: Int, index: Int, entry: Entry, ruler: Ruler) -> Bool {
   piece = entry.pieces.get(index) else return false
   own = own_stop_of(index, entry, ruler)
-  fits_whole(piece, own, ruler) and taken + ruler.gap <= place_of(piece, own)
+  fits_whole(piece, own, edge: 0, ruler) and taken + ruler.gap <= place_of(piece, own)
 }
 
 spec fn are_empty(from: Int, to: Int, entry: Entry) -> Bool {

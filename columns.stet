@@ -23,7 +23,13 @@ fn Ruler.rows_in_columns(self, entry: Entry) -> List<List<Row>> {
     if piece.is_empty() { continue }
 
     stop = @own_stop(entry, index)
-    rows = if next_x is some(x) { @rows_before(piece, stop, x - @gap) } else { @rows(piece, stop) }
+    edge = @left_edge(index)
+    rows = if next_x is some(x) {
+      @rows_before(piece, stop, x - @gap, edge)
+    } else {
+      @rows(piece, stop, edge)
+    }
+
     next_x = rows[0].x
     columns[index] = rows
     spec next = index
@@ -33,25 +39,26 @@ fn Ruler.rows_in_columns(self, entry: Entry) -> List<List<Row>> {
 }
 
 // Sets a piece so that its lines end by `limit`, as far as they can without leaving its column.
-fn Ruler.rows_before(self, piece: Piece, stop: Stop, limit: Int) -> List<Row> {
+fn Ruler.rows_before(self, piece: Piece, stop: Stop, limit: Int, edge: Length) -> List<Row> {
   require not piece.is_empty()
-  proved require @keeps_columns
+  proved require @keeps_columns and is_edge_for(edge, stop, self)
   claim hold_words(result, piece.words.size)
   claim every row in result { is_sound(row, piece, stop, self) }
   claim every row in result { makes_room(row, piece, stop, self, limit) }
-  claim if fits_whole(piece, stop, self)
+  claim every row in result { keeps_edge(row, edge) }
+  claim if fits_whole(piece, stop, edge, self)
       and (not is_text_stop(stop, self) or is_inside(piece, stop, limit)) {
     result.size == 1 and is_whole_at(result[0], piece, stop)
   }
 
-  run_on = @rows(piece, stop)
+  run_on = @rows(piece, stop, edge)
   if limit >= @zone_start() or run_on.all(row => row.end() <= limit) { return run_on }
 
   has_room = stop.at < limit or (stop.at == limit and stop.align is :right)
   if @is_for_numbers(stop) or not has_room { return run_on }
 
   prove not stays_whole(piece, stop, self) and is_text_stop(stop, self) and fits_at(stop, 0, limit)
-  wrapped = @wrapped(piece, stop, Length(limit))
+  wrapped = @wrapped(piece, stop, Length(limit), edge)
   prove every row in wrapped { is_sound(@kept_at_stop(row, stop), piece, stop, self) }
   prove every row in wrapped {
     makes_room(@kept_at_stop(row, stop), piece, stop, self, limit)
@@ -72,10 +79,11 @@ spec fn are_set_from(first: Int, columns: [List<Row>], entry: Entry, ruler: Rule
   columns.size == entry.pieces.size and every n, rows in columns {
     piece = entry.pieces[n]
     stop = own_stop_of(n, entry, ruler)
-    is_number = not is_text_stop(stop, ruler) and is_inside(piece, stop, ruler.width)
+    edge = edge_of(n, ruler)
+    is_number = not is_text_stop(stop, ruler) and fits_whole(piece, stop, edge, ruler)
     if n >= first and has_words(entry, n) {
       hold_words(rows, piece.words.size)
-        and (every row in rows { is_sound(row, piece, stop, ruler) })
+        and (every row in rows { is_sound(row, piece, stop, ruler) and keeps_edge(row, edge) })
         and if is_number or all_fit(entry, ruler) {
           rows.size == 1 and is_whole_at(rows[0], piece, stop)
         }

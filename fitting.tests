@@ -1,4 +1,5 @@
 import ./monospace
+import ./pictures
 
 const contents: List<Column> = [Column {}, Column { align: :right, has_leader: true }]
 
@@ -246,16 +247,37 @@ test "shifted text doesn't stay whole if it would start left of its column" {
     """
 }
 
-// NOTES.md asks whether this is wanted.
-test "long right-aligned text may leave the piece before it too little room" {
-  entries = entries_of(["Lord Polonius\tplayed on Mondays by Jo Li Wong"])
-  fitted = fit(entries, width: 36, [Column { align: :right }], numbers: 0)
+test "a ruler that's made by hand has no edges, even with a fitted one's stops" {
+  text = "Lord Polonius\tplayed on Mondays by Jo Li Wong"
+  fitted = fit(entries_of([text]), width: 36, [Column { align: :right }], numbers: 0)
   expect fitted.summary() == "stops [36], zone 0, cut [1]"
-  expect fitted.picture(entries) == """
+  expect pictures.picture(fitted.ruler, [text]) == """
+    Lord Polonius   played on Mondays by
+                              Jo Li Wong
+    """
+  expect pictures.picture(pictures.keeping(fitted.ruler), [text]) == """
     Lord
       Polonius
          played on Mondays by Jo Li Wong
     """
+}
+
+test "spare room is part of a column that it widens, but not of one that it's in front of" {
+  list = entries_of(["Hamlet\tJo Li"])
+  other = entries_of(["Ghost\tAl Day"])
+  widened = fit(list, width: 20, [Column { align: :right }], numbers: 0)
+  expect widened.picture(other) == "Ghost         Al Day"
+
+  with_leader = fit(list, width: 20, [Column { align: :right, has_leader: true }], numbers: 0)
+  expect with_leader.picture(other) == """
+    Ghost . . . . . . Al
+                     Day
+    """
+}
+
+test "a number that wasn't in the list stays whole, though it starts left of its column" {
+  fitted = fit(entries_of(["1\tTools\t4"]), width: 20, contents, numbers: 1)
+  expect fitted.picture(entries_of(["2\tType\t9, 12"])) == "2  Type . . .  9, 12"
 }
 
 test "one long word doesn't take the rest of its title among the prices" {

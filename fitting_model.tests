@@ -2,6 +2,7 @@
 // that must always hold are also checked here, on the layouts that each fitted ruler gives.
 
 import random
+import ./model { kept_layout }
 import ./tabstops { Align, Band, Column, Entry, FitError, Fitted, Grid, Piece, Ruler, Stop, Word }
 
 data Job {
@@ -193,6 +194,27 @@ test "fitted rulers and refusals match the plain version" {
   // Otherwise the inputs are too tame to show much.
   expect seen == Set.of(["cut", "held at a floor", "no floors", "widened", "before a leader"])
   expect 2000 < refused < 10_000
+}
+
+test "layouts with fitted rulers match the plain version, even for entries that weren't listed" {
+  var rng = random.new(3), seen = Set<Text>()
+  for _ in 0..10_000 {
+    job = random_job(edit rng)
+    Fitted { ruler, .. } = job.fit() catch _ { continue }
+    unlisted = Entry { pieces: List.filled_by(job.columns.size + 1, _ => random_piece(edit rng)) }
+    for entry in job.entries + [unlisted] {
+      layout = ruler.set(entry)
+      expect layout == kept_layout(ruler, entry)
+
+      for span in layout.spans {
+        band = ruler.text_bands.get(span.piece) else continue
+        if span.x < band.left { seen.extend([span.stop.align.name, span.fit.name]) }
+      }
+    }
+  }
+
+  // Otherwise the inputs are too tame to show much.
+  expect seen == Set.of(["left", "right", "center", "aligned", "shifted", "too_wide"])
 }
 
 test "numbers always line up, and so does all else if nothing was cut" {

@@ -107,6 +107,7 @@ fn Ruler.spans(self, entry: Entry) -> List<Span> {
   proved require has_stops(entry, self)
   claim is_set_up_to(position(entry, entry.pieces.size, 0), result, entry, self)
   claim share_no_stop(result)
+  claim every span in result { keeps_edge(row_of(span), edge_of(span.piece, self)) }
   claim if @keeps_columns { are_at_own_stops(result, entry, self) }
   claim if @keeps_columns { wrap_in_columns(result, entry, self) }
   claim if all_fit(entry, self) {

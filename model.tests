@@ -42,7 +42,7 @@ fn wanted_x(ruler: Ruler, stop: Stop, from: Size, width: Int) -> Int {
   }
 }
 
-fn wrap(ruler: Ruler, piece: Piece, stop: Stop, limit: Int) -> List<Line> {
+fn wrap(ruler: Ruler, piece: Piece, stop: Stop, limit: Int, edge: Int = 0) -> List<Line> {
   var lines = List<Line>(), from: Size = 0
   while from < piece.words.size {
     hang = if stop.align is :left and from > 0 { ruler.hang } else { 0 }
@@ -51,7 +51,7 @@ fn wrap(ruler: Ruler, piece: Piece, stop: Stop, limit: Int) -> List<Line> {
       width = width_of(piece, from, to)
       line = line_within(limit, from, to, width, wanted_x(ruler, stop, from, width))
       fits = if stop.at >= limit { hang + width <= limit } else { line.fit is :aligned }
-      if fits or best is none { best = line }
+      if (fits and line.x >= edge) or best is none { best = line }
     }
 
     var line = best else panic("a line has at least one word")
@@ -69,12 +69,12 @@ fn is_for_text(ruler: Ruler, stop: Stop) -> Bool {
   stop.at < text_end(ruler) and stop.align != :decimal
 }
 
-fn alone(ruler: Ruler, piece: Piece, stop: Stop) -> List<Line> {
-  lines = wrap(ruler, piece, stop, text_end(ruler))
+fn alone(ruler: Ruler, piece: Piece, stop: Stop, edge: Int = 0) -> List<Line> {
+  lines = wrap(ruler, piece, stop, text_end(ruler), edge)
   whole = whole_line(ruler, piece, stop)
   ends_on_edge = stop.at == text_end(ruler) and stop.align == :right
   stays_whole = (not is_for_text(ruler, stop) and not ends_on_edge)
-    or (lines[0].fit != :aligned and whole.x + whole.width <= text_end(ruler))
+    or (lines[0].fit != :aligned and whole.x >= edge and whole.x + whole.width <= text_end(ruler))
   if stays_whole and whole.fit != :too_wide { [whole] } else { lines }
 }
 
@@ -162,7 +162,8 @@ fn line_in_column(ruler: Ruler, piece: Piece, stop: Stop, from: Size, to: Size, 
 fn kept_lines(ruler: Ruler, stops: [Stop], pieces: [Piece], n: Size) -> List<Line> {
   piece = pieces[n]
   stop = stops[n]
-  own_lines = alone(ruler, piece, stop)
+  edge = if n < ruler.text_bands.size { ruler.text_bands[n].left } else { 0 }
+  own_lines = alone(ruler, piece, stop, edge)
   skipped = pieces[n + 1..].find_where(later => later.words.size > 0) else return own_lines
   end = kept_lines(ruler, stops, pieces, n + 1 + skipped)[0].x - ruler.gap
   is_too_long = own_lines.any(line => line.x + line.width > end)
@@ -175,7 +176,8 @@ fn kept_lines(ruler: Ruler, stops: [Stop], pieces: [Piece], n: Size) -> List<Lin
     var line =
       line_within(text_end(ruler), from, from + 1, width, wanted_x(ruler, stop, from, width))
     for to in from + 1..=piece.words.size {
-      line = line_in_column(ruler, piece, stop, from, to, min(end, text_end(ruler))) else line
+      longer = line_in_column(ruler, piece, stop, from, to, min(end, text_end(ruler))) else continue
+      if longer.x >= edge { line = longer }
     }
 
     from = line.to
@@ -200,7 +202,7 @@ fn kept_spans(ruler: Ruler, entry: Entry) -> List<Span> {
   spans
 }
 
-fn kept_layout(ruler: Ruler, entry: Entry) -> Layout {
+pub fn kept_layout(ruler: Ruler, entry: Entry) -> Layout {
   spans = kept_spans(ruler, entry)
   Layout { spans, leaders: model_leaders(ruler, entry, spans) }
 }

@@ -15,13 +15,15 @@ data Row { from: Size, to: Size, x: Length, width: Length, fit: Fit }
 fn Row.end(self) -> Int { @x + @width }
 
 // A number is left whole where the page can hold it, which is how it gets into the zone. All else
-// wraps clear of the zone, unless it can't start at its stop, and is clear of the zone when whole.
-fn Ruler.rows(self, piece: Piece, stop: Stop) -> List<Row> {
+// wraps between `edge` and the zone, unless it can't start at its stop, and lies there when whole.
+fn Ruler.rows(self, piece: Piece, stop: Stop, edge: Length = 0) -> List<Row> {
   require not piece.is_empty()
+  proved require is_edge_for(edge, stop, self)
   claim hold_words(result, piece.words.size)
   claim every row in result { is_sound(row, piece, stop, self) }
   claim every row in result { not has_less_hang(row, stop, self) }
-  claim if fits_whole(piece, stop, self) {
+  claim every row in result { keeps_edge(row, edge) }
+  claim if fits_whole(piece, stop, edge, self) {
     result.size == 1 and is_whole_at(result[0], piece, stop)
   }
 
@@ -30,11 +32,11 @@ fn Ruler.rows(self, piece: Piece, stop: Stop) -> List<Row> {
   may_enter_zone = @is_for_numbers(stop) and not ends_on_edge
   if may_enter_zone and @whole(piece, stop) is some(number) { return [number] }
 
-  wrapped = @wrapped(piece, stop, @zone_start())
+  wrapped = @wrapped(piece, stop, @zone_start(), edge)
   if wrapped[0].fit is :aligned { return wrapped }
 
   whole = @whole(piece, stop) else return wrapped
-  if whole.end() <= @zone_start() { [whole] } else { wrapped }
+  if edge <= whole.x and whole.end() <= @zone_start() { [whole] } else { wrapped }
 }
 
 // Sets a piece on one line. Returns none if it's wider than the page.
@@ -58,15 +60,17 @@ fn Ruler.whole(self, piece: Piece, stop: Stop) -> Row? {
   Row { from: 0, to, x, width, fit: if x == aligned_x { :aligned } else { :shifted } }
 }
 
-// Breaks a piece into lines that end by `limit`, with as many words on each as will fit.
-fn Ruler.wrapped(self, piece: Piece, stop: Stop, limit: Length) -> List<Row> {
+// Breaks a piece into lines between `edge` and `limit`, with as many words on each as will fit.
+fn Ruler.wrapped(self, piece: Piece, stop: Stop, limit: Length, edge: Length = 0) -> List<Row> {
+  proved require edge <= stop.at
   claim hold_words(result, piece.words.size)
   claim every row in result { is_wrapped(row, piece, stop, self, limit) }
+  claim every row in result { keeps_edge(row, edge) }
   claim if fits_at(stop, 0, limit) {
     every row in result { row.fit is :aligned or row.to == row.from + 1 }
   }
 
-  claim if piece.words.size > 0 and fits_at(stop, width_of(piece.words), limit) { result.size == 1 }
+  claim if piece.words.size > 0 and fits_between(edge, limit, piece, stop) { result.size == 1 }
   claim if result.size > 0 and (stop.at < limit or stop.align is :right) {
     (result[0].fit is :aligned) == fits_at(stop, piece.words[0].width, limit)
   }
@@ -74,11 +78,11 @@ fn Ruler.wrapped(self, piece: Piece, stop: Stop, limit: Length) -> List<Row> {
   var rows = List<Row>(), from: Size = 0
   while from < piece.words.size {
     decreases piece.words.size - from
-    invariant if fits_at(stop, width_of(piece.words), limit) and rows.size > 0 {
+    invariant if fits_between(edge, limit, piece, stop) and rows.size > 0 {
       rows.size == 1 and from == piece.words.size
     }
 
-    (to, width) = piece.fill(from, stop.room(limit) - @hang_at(stop, from))
+    (to, width) = piece.fill(from, stop.room(edge, limit) - @hang_at(stop, from))
     rows.push(@placed(from, to, width, stop, limit))
     from = to
   }
@@ -127,16 +131,28 @@ fn Stop.aligned_x(self, width: Length, point: Length) -> Int {
   }
 }
 
-// How wide a line at this stop may be if it has to end by `limit`. From a stop that's past the
-// limit, every line is shifted anyway, so it may as well be full.
-fn Stop.room(self, limit: Length) -> Int {
-  if @at >= limit { return limit }
+// How wide a line at this stop may be if it has to lie between `edge` and `limit`. From a stop
+// that's past the limit, every line is shifted anyway, so it may as well be full.
+fn Stop.room(self, edge: Length, limit: Length) -> Int {
+  if @at >= limit { return limit - edge }
 
   match @align {
     :left => limit - @at
-    :right | :decimal => @at
-    :center => min(2 * @at + 1, 2 * (limit - @at))
+    :right | :decimal => @at - edge
+    :center => min(2 * (@at - edge) + 1, 2 * (limit - @at))
   }
+}
+
+// An edge that isn't the margin is that of a fitted text column, which holds this stop.
+spec fn is_edge_for(edge: Int, stop: Stop, ruler: Ruler) -> Bool {
+  zone = ruler.width - ruler.number_zone
+  edge == 0 or (ruler.keeps_columns and edge <= stop.at and fits_at(stop, 0, zone))
+}
+
+spec fn keeps_edge(row: Row, edge: Int) -> Bool { edge <= row.x or row.to == row.from + 1 }
+
+spec fn fits_between(edge: Int, limit: Int, piece: Piece, stop: Stop) -> Bool {
+  fits_at(stop, width_of(piece.words), limit) and edge <= place_of(piece, stop)
 }
 
 // What's known of a row that was wrapped to end by `limit`.

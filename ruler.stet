@@ -86,6 +86,10 @@ pub fn Ruler.new(
 // Where the number zone begins.
 pub fn Ruler.zone_start(self) -> Length { @width - @number_zone }
 
+// Where the column of this piece of an entry begins. Only fitted text has an edge of its own, and
+// all else may reach the left margin.
+fn Ruler.left_edge(self, piece: Size) -> Length { @text_bands.get(piece)?.left else 0 }
+
 // The hanging indent of the line that starts with a piece's word `from`.
 fn Ruler.hang_at(self, stop: Stop, from: Size) -> Length {
   if stop.align is :left and from > 0 { @hang } else { 0 }

@@ -262,13 +262,14 @@ spec fn is_inside(piece: Piece, stop: Stop, limit: Int) -> Bool {
   place_of(piece, stop) >= 0 and place_of(piece, stop) + width_of(piece.words) <= limit
 }
 
-// Text has to end by the zone, and a number by the margin.
-spec fn fits_whole(piece: Piece, stop: Stop, ruler: Ruler) -> Bool {
-  is_inside(
-    piece,
-    stop,
-    ruler.width - if is_text_stop(stop, ruler) { ruler.number_zone } else { 0 },
-  )
+spec fn edge_of(piece: Int, ruler: Ruler) -> Int {
+  if 0 <= piece < ruler.text_bands.size { ruler.text_bands[piece].left } else { 0 }
+}
+
+// A piece mustn't start left of `edge`. Text has to end by the zone, and a number by the margin.
+spec fn fits_whole(piece: Piece, stop: Stop, edge: Int, ruler: Ruler) -> Bool {
+  limit = ruler.width - if is_text_stop(stop, ruler) { ruler.number_zone } else { 0 }
+  edge <= place_of(piece, stop) and is_inside(piece, stop, limit)
 }
 
 spec fn is_whole_at(row: Row, piece: Piece, stop: Stop) -> Bool {
@@ -276,12 +277,12 @@ spec fn is_whole_at(row: Row, piece: Piece, stop: Stop) -> Bool {
 }
 
 // A number that the margins allow at its own stop is drawn whole and exactly there, whatever else
-// is in the entry.
+// is in the entry. Fitted text at a right stop on the zone's edge has to fit its column too.
 spec fn keeps_column(span: Span, entry: Entry, ruler: Ruler) -> Bool {
   piece = entry.pieces.get(span.piece) else return false
   own = own_stop_of(span.piece, entry, ruler)
   is_text_stop(own, ruler)
-    or not is_inside(piece, own, ruler.width)
+    or not fits_whole(piece, own, edge_of(span.piece, ruler), ruler)
     or is_whole_at(row_of(span), piece, own)
 }
 
@@ -323,7 +324,7 @@ spec fn all_fit(entry: Entry, ruler: Ruler) -> Bool {
   every j, piece in entry.pieces {
     stop = own_stop_of(j, entry, ruler)
     piece.words.size == 0
-      or (fits_whole(piece, stop, ruler) and every i in 0..j {
+      or (fits_whole(piece, stop, edge_of(j, ruler), ruler) and every i in 0..j {
         earlier = entry.pieces[i]
         end = place_of(earlier, own_stop_of(i, entry, ruler)) + width_of(earlier.words)
         earlier.words.size == 0 or end + ruler.gap <= place_of(piece, stop)
