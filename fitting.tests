@@ -168,6 +168,27 @@ test "a heading runs on, while other text wraps in its column" {
     """
 }
 
+test "a cell is measured, though the optional column after it is empty" {
+  entries = entries_of([
+    "The court of Denmark",
+    "Hamlet\tJo Li",
+    "Ophelia\tAnna Lindqvist",
+    "Ghost\tAl\tAct I",
+    "\twith the whole cast",
+  ])
+
+  fitted = fit(entries, width: 60, [Column { has_leader: true }, Column {}], numbers: 0)
+  expect fitted.summary() == "stops [39, 55], zone 0, cut []"
+  expect fitted.misfits(entries).is_empty()
+  expect fitted.picture(entries) == """
+    The court of Denmark
+    Hamlet  . . . . . . . . . . . . . . .  Jo Li
+    Ophelia . . . . . . . . . . . . . . .  Anna Lindqvist
+    Ghost . . . . . . . . . . . . . . . .  Al              Act I
+    . . . . . . . . . . . . . . . . . . .  with the whole cast
+    """
+}
+
 test "right-aligned text wraps in its column, and leaves the piece before it its room" {
   entries = entries_of([
     "Rosencrantz and Guildenstern\tMaria Fernandez and Christopher Lee",
