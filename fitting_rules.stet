@@ -122,6 +122,13 @@ spec fn has_heading(entry: Entry, columns: [Column], texts: Int) -> Bool {
   any n in 0..texts { is_heading(entry, n, columns, texts) }
 }
 
+// An entry has words in more than one text column, so a reader takes it for a row of the table.
+spec fn has_several_cells(entry: Entry, texts: Int) -> Bool {
+  any j in 0..texts {
+    has_words(entry, j) and any i in 0..j { has_words(entry, i) }
+  }
+}
+
 // A span is a whole piece, aligned at its own stop, and inside the zone.
 spec fn is_in_zone(span: Span, entry: Entry, ruler: Ruler) -> Bool {
   has_words(entry, span.piece)

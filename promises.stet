@@ -38,4 +38,13 @@ pub proof fn fitted_list_lines_up(
         and every span in layout.spans { is_undisturbed(span, entry, fitted.ruler) }
     }
   }
+
+  // Whatever is taken for a heading, no row of the table wraps unless a column is reported as cut.
+  claim if Ruler.fit(
+    entries, width, columns, number_columns, gutter, gap, grid, hang,
+  ) returns fitted {
+    if fitted.cut_columns.is_empty() and has_several_cells(entry, texts) {
+      fitted.ruler.set(entry).line_count() == 1
+    }
+  }
 }
