@@ -103,7 +103,7 @@ None.
 - A piece with no point is all before it. If a point is set by hand past its piece's end, the part
   before it reaches as far as the point, and there's nothing after it.
 - Headings and pieces with no words count for nothing, and nor do their indents. A heading is a
-  left-aligned piece in any text column but the last, with no words in a later text column.
+  left-aligned piece in any text column but the last, with no words in any other text column.
 - Number columns get what they need. The zone is those columns and the gutter before each.
 - Spare room goes in front of the first text column with a leader, or else widens the last one.
 - Text columns that are short of room are cut to the largest common width that fits, but none below

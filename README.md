@@ -157,7 +157,10 @@ cut: [1]
 
 A column needs room for its widest piece, or if it's decimal, for its widest part on each side of
 the point. A heading, such as "Part One" above, isn't counted, since it can run on. That's a
-left-aligned piece in any text column but the last, with no words in a later text column.
+left-aligned piece in any text column but the last, with no words in any other text column, before
+it or after. The text can't always tell a heading from a cell, so this rule has a limit: a note
+after a time, as in "20:00⇥Interval" (⇥ is a tab), is measured. If that makes its column too wide,
+leave the entry out of the list that you fit. You can still set it with the fitted ruler.
 
 Number columns always get what they need, and they and their gutters make the zone. Spare room goes
 in front of the first text column with a leader, or else widens the last text column. If room is
@@ -282,8 +285,8 @@ promises.stet.
   and aligned at its own stop, and they all share one line. Every other piece is set at its own stop
   too, since the ruler keeps its columns.
 - If no column was cut, an entry without a heading takes one line, with each piece aligned at its
-  own stop. Any left-aligned piece before the last text column is a heading if the text columns
-  after it are empty, and it may wrap even if nothing was cut.
+  own stop. Any left-aligned piece before the last text column is a heading if all the other
+  text columns are empty, and it may wrap even if nothing was cut.
 - Some column is reported as cut exactly when the page can't hold the gutters and what every column
   needs.
 - The ruler has the given width, gap, grid and hang, and a stop for each tab with its column's

@@ -32,8 +32,8 @@ fn has_words(entry: Entry, n: Size) -> Bool {
 }
 
 fn Job.is_heading(self, entry: Entry, n: Size) -> Bool {
-  for later in n + 1..=@last_text() {
-    if has_words(entry, later) { return false }
+  for other in 0..=@last_text() {
+    if other != n and has_words(entry, other) { return false }
   }
 
   has_words(entry, n) and @column(n).align == :left and n < @last_text()

@@ -9,7 +9,7 @@ spec fn is_heading(entry: Entry, n: Int, columns: [Column], texts: Int) -> Bool 
   has_words(entry, n)
     and align_of(n, columns) is :left
     and n < texts - 1
-    and every later in n + 1..texts { not has_words(entry, later) }
+    and every other in 0..texts { other == n or not has_words(entry, other) }
 }
 
 spec fn is_counted(entry: Entry, n: Int, columns: [Column], texts: Int) -> Bool {

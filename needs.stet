@@ -49,12 +49,18 @@ fn Need.widened(self, other: Need) -> Need {
   }
 }
 
-// A heading can run on through the text columns after its own, because they're empty.
+// A heading is its entry's only text, so it can run on through the text columns after its own.
 fn Entry.is_heading(self, index: Size, align: Align, texts: Size) -> Bool {
   require index < @pieces.size
-  claim result == (align is :left and index + 1 < texts and are_empty(index + 1, texts, self))
+  claim result
+    == (align is :left
+      and index + 1 < texts
+      and are_empty(0, index, self)
+      and are_empty(index + 1, texts, self))
 
-  align is :left and index + 1 < texts and (@piece_after(index) else texts) >= texts
+  // Only one piece of an entry can run on, so the earlier ones are searched just once.
+  can_run_on = align is :left and index + 1 < texts and (@piece_after(index) else texts) >= texts
+  can_run_on and @pieces[..index].all(piece => piece.is_empty())
 }
 
 fn Piece.need(self, align: Align, indent: Length, hang: Length) -> Need {

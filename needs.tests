@@ -37,7 +37,7 @@ test "a point past its piece's end needs room up to the point" {
 }
 
 test "a heading counts for nothing, even if it has a number" {
-  needs = needs_with([:left, :left, :right], texts: 3, ["Prologue\t\t\t12", "IV\tFinale"])
+  needs = needs_with([:left, :left, :right], texts: 3, ["Prologue\t\t\t12", "\tFinale", "IV\t\tx"])
   expect widths(needs) == [2, 1, 1, 2]
   expect floors(needs) == [2, 1, 1, 2]
 }
@@ -46,6 +46,11 @@ test "a piece is no heading if it isn't left-aligned, or is last, or has text af
   expect widths(needs_with([each(:center, :right), :left], texts: 3, ["\tFinale"])) == [1, 6, 1]
   expect widths(needs_with([:left, :left], texts: 2, ["\tFinale", "\t\t123"])) == [1, 6, 3]
   expect widths(needs_with([:left, :left], texts: 3, ["Prologue\t\tx"])) == [8, 1, 1]
+}
+
+test "nor if it has text before it, so a note after a time is measured" {
+  expect widths(needs_with([:left, :left], texts: 3, ["20:00\tInterval"])) == [5, 8, 1]
+  expect widths(needs_with([:left, :left, :left], texts: 4, ["IV\t\tFinale"])) == [2, 1, 6, 1]
 }
 
 test "a floor counts the indent, and the hang of a later word that's left-aligned" {
