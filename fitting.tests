@@ -322,6 +322,23 @@ test "one long word doesn't take the rest of its title among the prices" {
     == [("Gewürztraminer", Fit.too_wide)]
 }
 
+test "no-break spaces around a cell don't count as text" {
+  entries = entries_of([
+    "Part One: The Compositor's Tools\t\u{a0}\t1",
+    "9\t\u{a0}The stick\t4\u{a0}",
+    "10\tQuads\t\u{a0} \u{a0}",
+  ])
+
+  fitted = fit(entries, width: 44, contents, numbers: 1)
+  expect fitted.summary() == "stops [4, 44], zone 3, cut []"
+  expect fitted.misfits(entries).is_empty()
+  expect fitted.picture(entries) == """
+    Part One: The Compositor's Tools  . . . .  1
+    9   The stick . . . . . . . . . . . . . .  4
+    10  Quads
+    """
+}
+
 test "a list with no entries has a ruler" {
   expect fit([], width: 44, contents, numbers: 1).summary() == "stops [3, 44], zone 3, cut []"
 }
