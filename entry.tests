@@ -36,6 +36,35 @@ test "a no-break space keeps two words together" {
   expect Piece.of_text("Op.\u{a0}27 No.\u{a0}2", ten_for_each_char).words.size == 2
 }
 
+table Blank      | text: Str {
+  space          | " "
+  no_break_space | "\u{a0}"
+  line_break     | "\r\n"
+}
+
+test "blanks around a piece change nothing in it" (
+  text: Text,
+  before: List<Blank>,
+  after: List<Blank>,
+) {
+  for inside in [text, "", "1\u{a0}200.50 each"] {
+    padded =
+      before.map(blank => blank.text).join("") + inside + after.map(blank => blank.text).join("")
+    expect Piece.of_text(padded, ten_for_each_char) == Piece.of_text(inside, ten_for_each_char)
+  }
+}
+
+test "only spaces, tabs, line breaks and U+00A0 are dropped at the ends of a piece" {
+  var dropped = List<Int>()
+  for code in 0..0x10000 {
+    char = Char.of(u32(code)) else continue
+    kept = joined(Piece.of_text("{char}a{char}", ten_for_each_char).words)
+    if kept == "a" { dropped.push(code) } else { expect kept == "{char}a{char}" }
+  }
+
+  expect dropped == [0x9, 0xa, 0xb, 0xc, 0xd, 0x20, 0x85, 0xa0, 0x2028, 0x2029]
+}
+
 test "a piece's point is measured from its left edge" {
   expect Piece.of_text(" €   12.50", ten_for_each_char).point == 40
   expect Entry.of_text("\t1.200,5", ten_for_each_char, decimal_mark: ',').pieces[1].point == 50
