@@ -72,6 +72,8 @@ None.
 - A number that's wider than the page wraps like text, outside the zone, and is reported as shifted.
 - In text, a run of spaces and line breaks is one space, so a line break doesn't force a new line.
   Words aren't split at other spaces, such as U+00A0 or U+3000.
+- In text, U+00A0 at either end of a piece is dropped, with any spaces and line breaks among them.
+  Other fixed spaces, such as the figure space, and words that are built by hand are left alone.
 - In text for a terminal, any other control character is shown as "�", even in a color code. Marks
   that change the direction of text are left out.
 - In a terminal, a word that's built by hand gets `space_before` blank cells, and its text is taken

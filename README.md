@@ -50,11 +50,14 @@ line 1, x 17400: 6.50
 line 1, x 8800: 10 dots, one every 800
 ```
 
-`Entry.of_text` splits text at tabs and spaces, and finds each piece's decimal point. It takes a
-line to be as wide as its words and spaces measured one by one, so draw with no kerning across a
-space, and count any letter spacing after each letter. If your text is already shaped, or mixes
-fonts, build the `Entry`, `Piece` and `Word` records yourself. Each span says which words it holds.
-The grid starts at the left margin, so rulers with one pitch share it.
+`Entry.of_text` splits text at tabs and spaces, and finds each piece's decimal point. A no-break
+space (U+00A0) holds two words together, but is dropped at either end of a piece, so a cell with
+nothing else is empty.
+
+It takes a line to be as wide as its words and spaces measured one by one, so draw with no kerning
+across a space, and count any letter spacing after each letter. If your text is already shaped, or
+mixes fonts, build the `Entry`, `Piece` and `Word` records yourself. Each span says which words it
+holds. The grid starts at the left margin, so rulers with one pitch share it.
 
 ## In a terminal
 ```stet
@@ -320,9 +323,11 @@ They assume that memory doesn't run out, and a terminal line needs some for each
 - How a fitted ruler shares out the page: the floors, the common width, which columns are cut,
   where spare room goes, and so exactly where each band and stop is. Rulers and refusals are
   compared with a slow, plain version on 20,000 random lists.
-- How text is split and measured, and where a number's point is. Generated prices are checked to
-  have their decimal mark drawn in the stop's cell. The point is also checked after any text, before
-  a second number, and in ten notations.
+- How text is split, trimmed and measured. Every character up to U+FFFF is tried, between two
+  letters and at the ends of a piece.
+- Where a number's point is. Generated prices are checked to have their decimal mark drawn in the
+  stop's cell. The point is also checked after any text, before a second number, and in ten
+  notations.
 - What's drawn for a terminal. It's compared with the layout cell by cell, on random text with wide,
   combining and invisible characters, and with narrow and wide dots.
 - That `monospace.entry` lets no control character through to the terminal. Every character up to

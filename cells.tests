@@ -93,6 +93,21 @@ fn random_entry(edit rng: random.Rng, ruler: Ruler, spaces: [Size]) -> Entry {
   entry
 }
 
+// Typed text loses the no-break spaces at the ends of a piece, and each of those took one cell.
+fn without_padding(take words: List<Word>) -> List<Word> {
+  while words.size > 0 and words[0].text.strip_prefix("\u{a0}") is some(text) {
+    words[0] = Word { ..words[0], text, width: words[0].width - 1 }
+    words.retain(word => not word.text.is_empty())
+  }
+
+  while words.last() is some(last) and last.text.strip_suffix("\u{a0}") is some(text) {
+    words[words.size - 1] = Word { ..last, text, width: last.width - 1 }
+    words.retain(word => not word.text.is_empty())
+  }
+
+  words
+}
+
 fn dot_for(ruler: Ruler) -> Str {
   if ruler.grid.dot_width == 1 { "·" } else { "・" }
 }
@@ -104,7 +119,8 @@ test "typed text is measured in cells, and drawn where its layout says" {
     known = random_entry(edit rng, ruler, spaces: [1])
     typed = known.pieces.map(piece => piece.words.map(word => word.text).join(" ")).join("\t")
     entry = monospace.entry(typed, known.indent)
-    expect entry.pieces.map(piece => piece.words) == known.pieces.map(piece => piece.words)
+    expect entry.pieces.map(piece => piece.words)
+      == known.pieces.map(piece => without_padding(piece.words))
 
     layout = ruler.set(entry)
     expect monospace.lines(ruler, entry, dot_for(ruler))
@@ -164,7 +180,13 @@ fn expect_harmless(title: Str) {
   lines = monospace.lines(ruler, monospace.entry("{title}\t4.50"), dot: "·")
   expect lines.all(line => not line.char_list().any(upsets_terminal))
   expect lines.last() is some(last) and last.ends_with("4.50") and unicode.display_width(last) == 33
-  expect ink_of(lines.join("")) == ink_of("{title}4.50")
+  expect ink_of(lines.join("")) == ink_of("{unicode.trim_where(title, is_padding)}4.50")
+}
+
+// A space, a line break or a mark of direction. Any other control character is drawn as a blot.
+fn is_padding(char: Char) -> Bool {
+  char is ' ' | '\u{a0}'
+    or (upsets_terminal(char) and (char.is_space() or unicode.category(char) is :format))
 }
 
 // Leaves out the characters that drawing may add or remove.
@@ -177,6 +199,10 @@ test "no character in a title can move its dots or its price" {
   for code in 0..0x10000 {
     if Char.of(u32(code)) is some(char) and char != '\t' { expect_harmless("Pea{char}soup") }
   }
+}
+
+test "nor can padding, even with a mark of direction in it" {
+  expect_harmless("\u{200e}\u{a0}Pea\u{a0}soup\u{a0}\u{200f}\u{a0}\r\n")
 }
 
 test "nor can any text" (title: Text) { expect_harmless(title.replace("\t", " ")) }

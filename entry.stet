@@ -23,10 +23,11 @@ pub fn Entry.of_text(
 
 // Splits text into words at spaces, tabs and line breaks, and measures them. Each run of those
 // counts as one space, and none is kept at the ends. To keep two words together, join them with
-// U+00A0.
+// U+00A0. That's dropped at the ends too, since web pages pad their cells with it.
 pub fn Piece.of_text(text: Str, measure: fn(Str) -> Length, decimal_mark: Char = '.') -> Piece {
   space_before = measure(" ")
-  texts = unicode.split_where(text, is_between_words).filter(word => not word.is_empty())
+  trimmed = unicode.trim_where(text, char => char == '\u{a0}' or is_between_words(char))
+  texts = unicode.split_where(trimmed, is_between_words).filter(word => not word.is_empty())
   words = texts.map(word => Word { width: measure(word), space_before, text: word })
   point = before_point(joined(words), decimal_mark).map(start => measure(start))
   Piece { words, point }

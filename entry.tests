@@ -36,6 +36,11 @@ test "a no-break space keeps two words together" {
   expect Piece.of_text("Op.\u{a0}27 No.\u{a0}2", ten_for_each_char).words.size == 2
 }
 
+test "inside a piece it's kept, even at the end of a word or as a word by itself" {
+  expect Piece.of_text("a\u{a0} \u{a0} \u{a0}b", ten_for_each_char).words.map(word => word.text)
+    == ["a\u{a0}", "\u{a0}", "\u{a0}b"]
+}
+
 table Blank      | text: Str {
   space          | " "
   no_break_space | "\u{a0}"
@@ -202,6 +207,8 @@ test "any text can be measured" (text: Text, mark: Char) {
     plain = plain.replace(line_break, " ")
   }
 
+  trimmed = plain.split('\t')
+    .map(part => unicode.trim_where(part, char => char is ' ' | '\n' | '\u{c}' | '\r' | '\u{a0}'))
   expect entry.pieces.flat_map(piece => piece.words.map(word => word.text))
-    == plain.words().map(word => copy word)
+    == trimmed.join(" ").words().map(word => copy word)
 }

@@ -27,6 +27,11 @@ test "a space is drawn as wide as it was measured, so the number stays in its co
   expect lines(ruler(), by_hand) == ["only   a 4.5"]
 }
 
+test "a no-break space that's built by hand is drawn like any word" {
+  blank = Piece { words: [Word { width: 1, text: "\u{a0}" }] }
+  expect lines(ruler(), Entry { pieces: [blank, blank] }) == ["\u{a0}        \u{a0}"]
+}
+
 test "a line break from a word processor is a space, like any other" {
   line_break = each("\u{b}", "\u{85}", "\u{2028}", "\u{2029}")
   expect lines(ruler(), entry("Pea{line_break}soup\t4.5")) == ["Pea soup 4.5"]
