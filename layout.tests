@@ -138,6 +138,20 @@ test "a number that doesn't fit keeps its stop, and is reported though it's unde
     """
 }
 
+test "prices line up on their points, and not on a curled apostrophe or an Arabic comma" {
+  stops = [Stop { at: 24, align: :decimal, has_leader: true }]
+  ruler = Ruler.new(width: 30, stops, number_zone: 12, gap: 1, grid: monospace.spaced_dots, hang: 2)
+  entries = ["Desk\t1’200.50", "Sofa\t1‘200.50", "Rug\t1\u{60c}200.50"]
+  expect picture(ruler, entries) == """
+    Desk  . . . . . .  1’200.50
+    Sofa  . . . . . .  1‘200.50
+    Rug . . . . . . .  1\u{60c}200.50
+    """
+  for text in entries {
+    expect ruler.set(monospace.entry(text)).spans.all(span => span.fit is :aligned)
+  }
+}
+
 test "an empty piece skips its stop, and is in nobody's way" {
   expect picture(contents(), ["Preface\t\t9", "Part One\t\t"]) == """
     Preface                      9
