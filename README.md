@@ -184,6 +184,39 @@ the zone. A ruler that's made by hand has no such edges.
 | `:no_column(entry, piece)` | These are the first words past the last column. Both count from 0. |
 | `:page_too_narrow(least_width)` | The numbers, the gutters and 1 for each text column don't fit. The width is `none` if no page would do. |
 
+## Where a number's point is
+In text, the point is a guess, and **a wrong guess is still reported as aligned.** It's the first
+number's `decimal_mark`, which is a period by default, or else it comes after that number's last
+digit. The guess has two limits:
+- Only these are known to stand between thousands: a comma, a period, `'`, `’` (U+2019), `‘`
+  (U+2018), the fullwidth comma (U+FF0C), the Arabic comma (U+060C), the Arabic thousands separator
+  (U+066C), and any space that sets off groups of three digits. Any other mark ends the number.
+- The first number wins, so "75cl 24.00" lines up on its 75, and not on its price.
+
+For such a piece, set `point` to the width of all that comes before the right one.
+
+```stet
+import local/tabstops { Ruler, Stop }
+import local/tabstops/monospace
+import unicode
+
+fn main() {
+  stops = [Stop { at: 18, align: :decimal }]
+  ruler = Ruler.new(width: 26, stops, number_zone: 16, gap: 1, grid: monospace.spaced_dots)
+  guessed = monospace.entry("Bottle\t75cl 24.00")
+  var corrected = copy guessed
+  corrected.pieces[1].point = unicode.display_width("75cl 24")  // Or ask your font.
+  for entry in [monospace.entry("Glass\t4.50"), guessed, corrected] {
+    for line in monospace.lines(ruler, entry) { Console.print(line) }
+  }
+}
+```
+```text
+Glass            4.50
+Bottle          75cl 24.00
+Bottle     75cl 24.00
+```
+
 ## When a number doesn't fit
 A number that doesn't fit at its stop is shifted, and not refused. **It may then stand under another
 column,** and be read as that column's. To find out, look for a span whose `fit` isn't `:aligned`.
@@ -326,8 +359,8 @@ They assume that memory doesn't run out, and a terminal line needs some for each
 - How text is split, trimmed and measured. Every character up to U+FFFF is tried, between two
   letters and at the ends of a piece.
 - Where a number's point is. Generated prices are checked to have their decimal mark drawn in the
-  stop's cell. The point is also checked after any text, before a second number, and in ten
-  notations.
+  stop's cell. The point is also checked after any text, before a second number, and in twelve
+  notations. Every character up to U+FFFF is tried between thousands.
 - What's drawn for a terminal. It's compared with the layout cell by cell, on random text with wide,
   combining and invisible characters, and with narrow and wide dots.
 - That `monospace.entry` lets no control character through to the terminal. Every character up to

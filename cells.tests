@@ -152,7 +152,15 @@ test "an entry that's built by hand is drawn where its layout says" (seed: u32) 
 test "a price's decimal mark is drawn in its stop's cell" (whole: u32, has_cents: Bool) {
   stops = [Stop { at: 30, align: :decimal, has_leader: true }]
   ruler = Ruler.new(width: 44, stops, number_zone: 16, gap: 1, grid: monospace.spaced_dots)
-  for (mark, separator) in [(".", ""), (".", ","), (".", "’"), (",", "."), (",", " ")] {
+  for (mark, separator) in [
+    (".", ""),
+    (".", ","),
+    (".", "’"),
+    (".", "‘"),
+    (".", "\u{60c}"),
+    (",", "."),
+    (",", " "),
+  ] {
     for prefix in ["", "$", "￥", "Rs.", "ca. ", "約 ", "(-"] {
       for suffix in ["", "*", " 円", " per 0.5 l"] {
         before = prefix + Int(whole).with_commas().replace(",", separator)

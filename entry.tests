@@ -102,6 +102,8 @@ const notations: List<(Char, Text, Char)> = [
   ('0', "\u{202f}", ','),
   ('0', "'", '.'),
   ('0', "’", '.'),
+  ('0', "‘", '.'),
+  ('0', "\u{60c}", '.'),
   ('\u{660}', "\u{66c}", '\u{66b}'),  // Arabic
   ('\u{6f0}', "\u{66c}", '\u{66b}'),  // Persian
   ('०', ",", '.'),
@@ -122,6 +124,24 @@ test "a number of any size has its point found, however it's written" (whole: u3
     expect before_point(before, mark) == before
     expect before_point("{before}{mark}{zero}{zero}", mark) == before
   }
+}
+
+test "of all characters, just the spaces and README.md's separators stand between thousands" {
+  var separators = ""
+  for code in 0..0x10000 {
+    char = Char.of(u32(code)) else continue
+    mark = if char == '.' { ',' } else { '.' }
+    is_one_number = before_point("1{char}200{mark}50", mark) == "1{char}200"
+    if char.is_space() or unicode.is_digit(char) {
+      expect is_one_number
+    } else if is_one_number {
+      separators.push_char(char)
+      expect before_point("1{char} or 2", mark) == "1"
+      expect before_point("1{char}200", mark: char) == "1"
+    }
+  }
+
+  expect separators == "',.\u{60c}\u{66c}‘’，"
 }
 
 test "a whole number's point comes after its last digit" {
