@@ -104,5 +104,8 @@ fn count_digits(chars: [Char]) -> Size {
   chars.find_where(char => not unicode.is_digit(char)) else chars.size
 }
 
-// What may stand between the thousands of a number, apart from a space. U+066C is Arabic's.
-fn is_group_separator(char: Char) -> Bool { char is ',' | '.' | '\'' | '’' | '，' | '\u{66c}' }
+// What may stand between the thousands of a number, apart from a space. An apostrophe may have been
+// curled either way. U+060C is the Arabic comma, and U+066C the Arabic thousands separator.
+fn is_group_separator(char: Char) -> Bool {
+  char is ',' | '.' | '\'' | '’' | '‘' | '，' | '\u{60c}' | '\u{66c}'
+}
