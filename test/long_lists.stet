@@ -10,8 +10,10 @@ fn main() {
   fit_many_entries()
   fit_many_columns()
   fit_many_words()
+  fit_after_many_blanks()
   wrap_many_columns()
   wrap_many_words()
+  wrap_at_many_edges()
 }
 
 fn fit_many_entries() {
@@ -37,6 +39,13 @@ fn fit_many_words() {
   check(fitted.cut_columns == [0])
 }
 
+// Each cell after the blank ones has to be told from a heading.
+fn fit_after_many_blanks() {
+  entry = monospace.entry("\u{a0}\t".repeat(count / 2) + "abc\t".repeat(count / 2))
+  fitted = fit([entry], width: 1 << 60, List.filled(count, Column {}), number_columns: 0)
+  check(fitted.ruler.text_bands.count(band => band.right - band.left == 3) == count / 2)
+}
+
 // Each piece has to wrap before the next one, which follows on its second line.
 fn wrap_many_columns() {
   entry = Entry { pieces: List.filled(count, prose(2)) }
@@ -50,6 +59,15 @@ fn wrap_many_words() {
   entry = Entry { pieces: [prose(5 * count), prose(1)] }
   layout = fit([entry], width: 30, [Column {}], number_columns: 0).ruler.set(entry)
   check(layout.line_count() == count)
+}
+
+// Each piece has to wrap at its column's left edge.
+fn wrap_at_many_edges() {
+  entry = Entry { pieces: List.filled(count, prose(2)) }
+  columns = List.filled(count - 1, Column { align: :right })
+  layout = fit([entry], width: 6 * count - 2, columns, number_columns: 0).ruler.set(entry)
+  check(layout.line_count() == count + 1)
+  check(layout.spans.all(span => span.x == 6 * span.piece))
 }
 
 fn prose(words: Size) -> Piece {
