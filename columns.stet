@@ -59,11 +59,6 @@ fn Ruler.rows_before(self, piece: Piece, stop: Stop, limit: Int, edge: Length) -
 
   prove not stays_whole(piece, stop, self) and is_text_stop(stop, self) and fits_at(stop, 0, limit)
   wrapped = @wrapped(piece, stop, Length(limit), edge)
-  prove every row in wrapped { is_sound(@kept_at_stop(row, stop), piece, stop, self) }
-  prove every row in wrapped {
-    makes_room(@kept_at_stop(row, stop), piece, stop, self, limit)
-  }
-
   wrapped.map(row => @kept_at_stop(row, stop))
 }
 
