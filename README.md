@@ -268,9 +268,9 @@ and isn't a right stop on the zone's edge. In any other piece, a word that's wid
 left of the zone has a line to itself, and is reported. The rest wraps clear of the zone.
 
 Other text whose first word doesn't fit at its stop stays whole if, shifted just inside the margins,
-it ends by the zone's edge. If columns are kept, it has to be clear of the next piece too, and with a
-fitted ruler it mustn't start left of its column. Otherwise it wraps, and that word is shifted, with
-a line to itself.
+it ends by the zone's edge. If columns are kept, it has to be clear of the next piece too, and with
+a fitted ruler it mustn't start left of its column. Otherwise it wraps, and that word is shifted,
+with a line to itself.
 
 | A span's `fit` | What it means |
 |-|-|

@@ -1,4 +1,6 @@
 # Reviews
+Each review describes the commit that it names. The owner has since decided all nine cases below.
+Cases 1, 2, 6 and 8 were fixed, and so were the two separators in case 4. The rest stay as they are.
 
 ## 2027-01-07, at d4a72b1
 **No bug was found.** All of this was tried through callers that aren't committed:
