@@ -7,28 +7,24 @@ None.
 1. Pieces never overlap.
 2. Nothing crosses a margin, unless it's reported as too wide, and that's only said of a word that
    really is too wide by itself.
-3. Wrapped text never enters the zone reserved for the numbers, apart from such a word.
-4. Leader dots fall on one shared grid, and never touch a piece.
+3. Wrapped text never enters the zone, and nor does any text at a stop that isn't for numbers,
+   except one word at a time that's reported as too wide.
+4. Leader dots fall on one shared grid, and never touch a piece. They fill the gap before each piece
+   whose stop has a leader, if there's room, and no other gap.
 5. No word is lost, repeated or put out of order.
 6. A piece is aligned at its stop, or else the layout says that it isn't.
-7. A number never takes another stop.
-8. Dots fill the gap before each piece whose stop has a leader, if there's room, and no other gap.
+7. After the first tab, each piece is set at a stop to the right of the stop of the piece before it.
+   A number never takes another stop than its own, and nor does any piece if columns are kept.
+8. A fitted ruler always keeps its columns, and one that's made by hand only if it's asked to.
 9. No line is skipped, and an entry whose pieces all fit at their stops takes one line. With a
    fitted ruler, text doesn't fit if it would start left of its column.
-10. A terminal shows each word and dot in the cell that the layout gives it.
-11. Text at a stop that isn't for numbers never enters the zone, except one word at a time that's
-    reported as too wide.
-12. After the first tab, each piece is set at a stop to the right of the stop of the piece before
-    it.
-13. With a fitted ruler, every number in its list is whole, in the zone and aligned at its own stop,
-    and an entry's numbers share one line.
-14. If no column was cut, every entry in the list that has no heading takes one line, with each
-    piece aligned at its own stop.
-15. When a ruler keeps its columns, every piece is set at its own stop. A fitted ruler always does.
-16. A ruler that's made by hand keeps its columns only if it's asked to. Otherwise none of the rules
-    for keeping them touches its layouts.
-17. With a fitted ruler, no line of text starts left of its column, unless it's one word that's
+10. With a fitted ruler, no line of text starts left of its column, unless it's one word that's
     wider than the column.
+11. With a fitted ruler, every number in its list is whole, in the zone and aligned at its own stop,
+    and an entry's numbers share one line.
+12. If no column was cut, every entry in the list that has no heading takes one line, with each
+    piece aligned at its own stop.
+13. A terminal shows each word and dot in the cell that the layout gives it.
 
 ## Other rules
 - Text whose first word doesn't fit at its stop stays whole only if, shifted just inside the
@@ -50,7 +46,7 @@ None.
   the next in turn. If any of them finds no such stop, none moves, and no other later stop is tried.
 - A piece at a later stop may still wrap to make room for a next piece that it hasn't displaced.
 - An indent counts as a left stop, so one that's in the zone or on its edge is for numbers. It isn't
-  one of the ruler's stops, so it displaces nothing, and rule 12 doesn't compare a stop with it.
+  one of the ruler's stops, so it displaces nothing, and rule 7 doesn't compare a stop with it.
 - A number that doesn't fit at its stop is shifted, and not refused. It keeps its stop, but may then
   stand under another column.
 - `Ruler.new` refuses stops that are out of order, at the same place or past the margin, a zone
