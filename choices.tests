@@ -13,6 +13,23 @@ test "a piece whose stop is covered takes the next one" {
     """
 }
 
+test "a piece that takes a later stop has that stop's alignment and leader" {
+  stops = [
+    Stop { at: 10 },
+    Stop { at: 30, align: :right, has_leader: true },
+    Stop { at: 40, align: :right },
+  ]
+  ruler = Ruler.new(width: 40, stops, number_zone: 4, gap: 1, grid: monospace.spaced_dots, hang: 2)
+  entries = ["Air\tBach\t\t5", "Scheherazade\tStrings\t\t45"]
+  expect picture(ruler, entries) == """
+    Air       Bach                         5
+    Scheherazade  . . . .  Strings        45
+    """
+  for text in entries {
+    expect ruler.set(monospace.entry(text)).spans.all(span => span.fit is :aligned)
+  }
+}
+
 test "later pieces move along too, but the number stays" {
   expect picture(every_sixth(), ["123456\ta\tb\t\t9", "123456\ta\t\tc\t9"]) == """
     123456      a     b          9

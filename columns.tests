@@ -119,6 +119,17 @@ test "a word that sticks out still stays out of the zone" {
     """
 }
 
+test "near the zone, a word that's wider than its column moves left, but keeps its stop" {
+  ruler = by_hand([Stop { at: 16 }, Stop { at: 26 }, Stop { at: 40, align: :right }])
+  text = "Air\t\tRundfunkblasorchester\t5"
+  word = keeping(ruler).set(monospace.entry(text)).spans[1]
+  expect (word.stop.at, word.x) == (26, 15)
+  expect kept(ruler, [text]) == """
+    Air            Rundfunkblasorchester   5
+    shifted: Rundfunkblasorchester
+    """
+}
+
 test "a word that has to enter the zone does so alone, whether or not the page can hold its piece" {
   word = "x".repeat(37)
   expect kept(program(), ["a {word}\tAnon", "see {word} too\tAnon"]) == """

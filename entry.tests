@@ -192,6 +192,11 @@ test "nor is one that ends a currency's abbreviation" {
   expect before_point("{currency}12", '.') == "{currency}12"
 }
 
+test "a period after a currency's sign is taken for the point, unless the number has its own" {
+  expect before_point("₹.1,200", '.') == "₹"
+  expect before_point("₹.1,200.50", '.') == "₹.1,200"
+}
+
 test "whatever comes before a number, its own decimal mark is its point" (text: Text, whole: u16) {
   words = unicode.split_where(text, unicode.is_digit).join("")
   for mark in ['.', ','] {

@@ -127,6 +127,24 @@ test "a word that the page has no room for doesn't crush the other columns" {
     """
 }
 
+test "one very long word takes away every column's floor" {
+  entries = entries_of([
+    "Kindertotenlieder\tGustav Mahler\tVoice",
+    "Note\tSee\texample.org/tabs/and/leaders",
+  ])
+
+  fitted = fit(entries, width: 40, [Column {}, Column {}], numbers: 0)
+  expect fitted.summary() == "stops [14, 28], zone 0, cut [0, 1, 2]"
+  expect fitted.misfits(entries).map(span => (span.piece, span.x, span.fit))
+    == [(2, 12, Fit.shifted)]
+  expect fitted.picture(entries) == """
+    Kindertotenlieder
+                  Gustav Mahler Voice
+    Note          See
+                example.org/tabs/and/leaders
+    """
+}
+
 test "after a cut column, a piece stays in its own, though the next one is empty" {
   entries = entries_of([
     "Songs of a Wayfarer\tMahler\t\t17",
@@ -320,6 +338,41 @@ test "one long word doesn't take the rest of its title among the prices" {
     """
   expect fitted.misfits(entries).map(span => (entries[3].text_of(span), span.fit))
     == [("Gewürztraminer", Fit.too_wide)]
+}
+
+test "a title whose indent is on a fitted zone's edge stays whole, among the prices" {
+  entries = [
+    monospace.entry("Red\t6.50\t24.00"),
+    monospace.entry("Rioja 2019\t\t48.00 magnum", indent: 8),
+  ]
+
+  fitted = fit(entries, width: 28, [prices[0], prices[0]], numbers: 2)
+  expect fitted.summary() == "stops [11, 18], zone 20, cut [0]"
+  expect fitted.misfits(entries).is_empty()
+  expect fitted.picture(entries) == """
+    Red . . . 6.50  24.00
+            Rioja 2019
+              . . . 48.00 magnum
+    """
+}
+
+test "a list is fitted and set in a font's own units" {
+  entries = ["Pea soup\t4.50", "Spinach soup and fresh bread\t12.50"].map(
+    line => Entry.of_text(line, text => 600 * text.char_count())
+  )
+  grid = Grid { pitch: 800, dot_width: 600 }
+  fitted = Ruler.fit(entries, 20_000, prices[..1], 1, gutter: 1200, gap: 300, grid, hang: 1200)
+  expect fitted.summary() == "stops [18200], zone 4200, cut [0]"
+  expect fitted.misfits(entries).is_empty()
+
+  short = fitted.ruler.set(entries[0])
+  expect short.spans.map(span => (span.line, span.x)) == [(0, 0), (0, 17_600)]
+  expect short.leaders == [Dots { line: 0, x: 5600, count: 14, pitch: 800 }]
+
+  long = fitted.ruler.set(entries[1])
+  expect long.spans.map(span => (span.line, span.x)) == [(0, 0), (1, 1200), (1, 17_000)]
+  expect entries[1].text_of(long.spans[1]) == "bread"
+  expect long.leaders == [Dots { line: 1, x: 4800, count: 15, pitch: 800 }]
 }
 
 test "no-break spaces around a cell don't count as text" {

@@ -126,6 +126,17 @@ test "the rest of that word's piece wraps clear of the zone" {
     == [:too_wide, :aligned, :aligned]
 }
 
+test "a Japanese title with no spaces is one word, so it doesn't wrap" {
+  ruler = page_with([Stop { at: 30, align: :right, has_leader: true }])
+  text = "日本語の組版における行の調整と約物\t12"
+  expect ruler.set(monospace.entry(text)).spans.map(span => (span.width, span.fit))
+    == [(34, Fit.too_wide), (2, Fit.aligned)]
+  expect picture(ruler, [text]) == """
+    日本語の組版における行の調整と約物
+      . . . . . . . . . . . . . 12
+    """
+}
+
 test "a number that doesn't fit keeps its stop, and is reported though it's under another column" {
   stops = [Stop { at: 18, align: :decimal }, Stop { at: 27, align: :decimal }]
   ruler = Ruler.new(width: 30, stops, number_zone: 15, gap: 1, grid: monospace.spaced_dots)
@@ -150,6 +161,18 @@ test "prices line up on their points, and not on a curled apostrophe or an Arabi
   for text in entries {
     expect ruler.set(monospace.entry(text)).spans.all(span => span.fit is :aligned)
   }
+}
+
+test "a point that's set by hand replaces the guess" {
+  stops = [Stop { at: 18, align: :decimal }]
+  ruler = Ruler.new(width: 26, stops, number_zone: 16, gap: 1, grid: monospace.spaced_dots, hang: 2)
+  var entry = monospace.entry("Bottle\t75cl 24.00")
+  expect ruler.set(entry).spans.map(span => (span.x, span.fit))
+    == [(0, Fit.aligned), (16, Fit.aligned)]
+
+  entry.pieces[1].point = 7
+  expect ruler.set(entry).spans.map(span => (span.x, span.fit))
+    == [(0, Fit.aligned), (11, Fit.aligned)]
 }
 
 test "an empty piece skips its stop, and is in nobody's way" {

@@ -74,6 +74,16 @@ test "no dots lead to nothing, and they may start at the indent" {
     == [Dots { line: 0, x: 22, count: 3, pitch: 2 }]
 }
 
+test "dots lead to a word of no width, which makes a blank to fill in" {
+  stops = [Stop { at: 30, align: :right, has_leader: true }]
+  ruler = Ruler.new(width: 30, stops, number_zone: 0, gap: 1, grid: monospace.spaced_dots, hang: 2)
+  label = Piece { words: [Word { width: 4 }] }
+  blank = ruler.set(Entry { pieces: [label, Piece { words: [Word { width: 0 }] }] })
+  expect blank.spans.map(span => (span.x, span.fit)) == [(0, Fit.aligned), (30, Fit.aligned)]
+  expect blank.leaders == [Dots { line: 0, x: 6, count: 12, pitch: 2 }]
+  expect ruler.set(Entry { pieces: [label, Piece { words: [] }] }).leaders.is_empty()
+}
+
 test "a gap is filled with every dot that fits in it" {
   grid = Grid { pitch: 10, dot_width: 3 }
   expect grid.dots(0, 10, 33) == Dots { line: 0, x: 10, count: 3, pitch: 10 }
