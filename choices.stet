@@ -2,6 +2,34 @@
 
 part of tabstops
 
+// Sets the pieces from first to last, and chooses each one's stop and rows as it comes to it.
+fn Ruler.choose_spans(self, entry: Entry) -> List<Span> {
+  proved require not @keeps_columns and has_stops(entry, self)
+  claim is_set_up_to(entry.pieces.size, result, entry, self) and share_no_stop(result)
+
+  var spans = List<Span>(), moves = Deque<Move>()
+  spec var last_at = -1  // Where the last stop that was taken is. An indent doesn't count.
+  for index, piece in entry.pieces {
+    invariant is_set_up_to(index, spans, entry, self)
+    invariant share_no_stop(spans) and have_stops_up_to(last_at, spans)
+
+    // The moves that are waiting start with the next piece that has words, and lie further right.
+    invariant are_moves_from(index, moves, entry, self)
+    invariant are_beyond(last_at, index, moves, entry, self)
+    invariant if spans.size == 0 or all_fit(entry, self) { moves.size == 0 }
+
+    if piece.is_empty() { continue }
+    stop = @choose_stop(entry, index, spans.last(), edit moves)
+
+    // A piece that has displaced the next one has no need to make room for it.
+    rows = if moves.is_empty() { @choose_rows(entry, index, stop) } else { @rows(piece, stop) }
+    @put_on_lines(rows, index, stop, edit spans)
+    spec last_at = if index == 0 { -1 } else { stop.at }
+  }
+
+  spans
+}
+
 // A piece can wrap before the next one's place, or run on as far as the zone and make the next one
 // move. It wraps unless that would take more lines.
 fn Ruler.choose_rows(self, entry: Entry, index: Size, stop: Stop) -> List<Row> {
@@ -90,7 +118,7 @@ fn Ruler.moves_after(self, entry: Entry, index: Size, taken: Int) -> Deque<Move>
   claim if result is some(moves) { are_moves_from(index, moves, entry, self) }
   claim if fits_after(taken, index, entry, self) { result is some(moves) and moves.size == 0 }
 
-  if @is_clear(@rows(entry.pieces[index], @own_stop(entry, index))[0], taken) { return Deque() }
+  if @is_clear(@rows(entry.pieces[index], @own_stop(entry, index))[0].x, taken) { return Deque() }
   @move_on(entry, index, taken)
 }
 
@@ -115,7 +143,9 @@ fn Ruler.move_on(self, entry: Entry, index: Size, taken: Int) -> Deque<Move>? {
 
     stop = onward[step]
     row = @whole(entry.pieces[piece], stop) else continue
-    if row.fit is not :aligned or row.end() > @zone_start() or not @is_clear(row, end) { continue }
+    if row.fit is not :aligned or row.end() > @zone_start() or not @is_clear(row.x, end) {
+      continue
+    }
 
     moves.push_back(Move { piece, stop })
     next = entry.piece_after(piece) else return moves
@@ -127,11 +157,17 @@ fn Ruler.move_on(self, entry: Entry, index: Size, taken: Int) -> Deque<Move>? {
   none
 }
 
-fn Ruler.is_clear(self, row: Row, taken: Int) -> Bool { taken <= row.x - @gap }
+// Whether a piece may start at x, on a line that's taken up to `taken`.
+fn Ruler.is_clear(self, x: Length, taken: Int) -> Bool { taken <= x - @gap }
 
 // A number's column says what it means, so no piece moves to or from such a stop.
 fn Ruler.is_for_numbers(self, stop: Stop) -> Bool {
   stop.at >= @zone_start() or stop.align is :decimal
+}
+
+// After the first tab, no span has a stop beyond `at`.
+spec fn have_stops_up_to(at: Int, spans: [Span]) -> Bool {
+  every span in spans { span.piece == 0 or span.stop.at <= at }
 }
 
 // A piece fits whole at its own stop, on a line that's taken up to `taken`.

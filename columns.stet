@@ -2,6 +2,26 @@
 
 part of tabstops
 
+// Sets every piece at its own stop.
+fn Ruler.spans_in_columns(self, entry: Entry) -> List<Span> {
+  proved require @keeps_columns and has_stops(entry, self)
+  claim is_set_up_to(entry.pieces.size, result, entry, self)
+  claim are_at_own_stops(result, entry, self) and wrap_in_columns(result, entry, self)
+  claim every span in result { keeps_edge(row_of(span), edge_of(span.piece, self)) }
+
+  columns = @rows_in_columns(entry)
+  var spans = List<Span>()
+  for index, rows in columns {
+    invariant is_set_up_to(index, spans, entry, self)
+    invariant are_taken_from(columns, spans, entry, self)
+
+    if entry.pieces[index].is_empty() { continue }
+    @put_on_lines(rows, index, @own_stop(entry, index), edit spans)
+  }
+
+  spans
+}
+
 // Returns the rows of each piece, at its own stop. Wrapping can change where a piece starts, and so
 // how much room the one before it has. That's why they're set from the last to the first.
 fn Ruler.rows_in_columns(self, entry: Entry) -> List<List<Row>> {

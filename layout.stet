@@ -93,7 +93,7 @@ pub fn Ruler.set(self, entry: Entry) -> Layout fails NoStop {
 
   if entry.piece_past(@stops.size) is some(piece) { fail NoStop { piece } }
 
-  spans = @spans(entry)
+  spans = if @keeps_columns { @spans_in_columns(entry) } else { @choose_spans(entry) }
   leaders = @leaders(spans, entry.indent)
   Layout { spans, leaders }
 }
@@ -103,97 +103,49 @@ fn Entry.piece_past(self, tabs: Size) -> Size? {
   if tabs < @pieces.size { @piece_after(tabs) } else { none }
 }
 
-fn Ruler.spans(self, entry: Entry) -> List<Span> {
-  proved require has_stops(entry, self)
-  claim is_set_up_to(position(entry, entry.pieces.size, 0), result, entry, self)
-  claim share_no_stop(result)
-  claim every span in result { keeps_edge(row_of(span), edge_of(span.piece, self)) }
-  claim if @keeps_columns { are_at_own_stops(result, entry, self) }
-  claim if @keeps_columns { wrap_in_columns(result, entry, self) }
-  claim if all_fit(entry, self) {
-    every span in result { is_undisturbed(span, entry, self) }
-  }
+// Adds a piece's rows to the spans so far. Its first row shares the last line if it's clear of
+// what's there, and every other row starts a new one.
+fn Ruler.put_on_lines(self, rows: [Row], piece: Size, stop: Stop, edit spans: List<Span>) {
+  proved require are_on_lines(spans, @gap)
+  claim are_on_lines(spans, @gap) and adds_rows(spans, old spans, rows, piece, stop)
 
-  in_columns = if @keeps_columns { @rows_in_columns(entry) } else { List<List<Row>>() }
-  var spans = List<Span>(), moves = Deque<Move>()
-  spec var last_at = -1  // Where the last stop that was taken is. An indent doesn't count.
-  for index, piece in entry.pieces {
-    invariant is_set_up_to(position(entry, index, 0), spans, entry, self)
-    invariant share_no_stop(spans) and are_up_to(last_at, index, spans)
-
-    // The moves that are waiting start with the next piece that has words, and lie further right.
-    invariant are_moves_from(index, moves, entry, self)
-    invariant are_beyond(last_at, index, moves, entry, self)
-    invariant if spans.size == 0 or @keeps_columns { moves.size == 0 }
-    invariant if @keeps_columns { are_taken_from(in_columns, spans, entry, self) }
-    invariant if all_fit(entry, self) {
-      moves.size == 0
-        and every span in spans { span.piece < index and is_undisturbed(span, entry, self) }
+  for Row { from, to, x, width, fit } in rows {
+    line = match spans.last() {
+      none => 0
+      some(last) if from == 0 and @is_clear(x, last.end()) => last.line
+      some(last) => last.line + 1
     }
 
-    if piece.is_empty() { continue }
-    stop = if @keeps_columns {
-      @own_stop(entry, index)
+    spans.push(Span { line, x, width, piece, from, to, stop, fit })
+  }
+}
+
+// The bound on each line's number keeps it in range.
+spec fn are_on_lines(spans: [Span], gap: Int) -> Bool {
+  never_overlap(spans, gap)
+    and waste_no_line(spans, gap)
+    and every index, span in spans { span.line <= index }
+}
+
+// The spans are the earlier ones, followed by one for each of a piece's rows.
+spec fn adds_rows(spans: [Span], earlier: [Span], rows: [Row], piece: Int, stop: Stop) -> Bool {
+  spans.size == earlier.size + rows.size and every index, span in spans {
+    if index < earlier.size {
+      span == earlier[index]
     } else {
-      @choose_stop(entry, index, spans.last(), edit moves)
+      row_of(span) == rows[index - earlier.size] and span.piece == piece and span.stop == stop
     }
-
-    rows = if @keeps_columns {
-      in_columns[index]
-    } else if moves.is_empty() {
-      @choose_rows(entry, index, stop)
-    } else {
-      // A piece that has displaced the next one has no need to make room for it.
-      @rows(piece, stop)
-    }
-
-    spec var done = 0
-    for at, row in rows {
-      invariant done == if at == 0 { 0 } else { rows[at - 1].to }
-      invariant is_set_up_to(position(entry, index, done), spans, entry, self)
-      invariant if @keeps_columns { are_taken_from(in_columns, spans, entry, self) }
-      invariant every span in spans {
-        (span.piece == index and span.stop == stop)
-          or (span.piece < index and (span.piece == 0 or span.stop.at <= last_at))
-      }
-
-      invariant if all_fit(entry, self) {
-        every span in spans {
-          span.piece < index + at and is_undisturbed(span, entry, self)
-        }
-      }
-
-      Row { from, to, x, width, fit } = row
-      line = @line_for(row, spans.last())
-      spans.push(Span { line, x, width, piece: index, from, to, stop, fit })
-      spec done = to
-    }
-
-    spec last_at = if index == 0 { -1 } else { stop.at }
-  }
-
-  spans
-}
-
-// The rules hold for an entry's first `count` words. The bound on lines keeps them in range.
-spec fn is_set_up_to(count: Int, spans: [Span], entry: Entry, ruler: Ruler) -> Bool {
-  never_overlap(spans, ruler.gap)
-    and waste_no_line(spans, ruler.gap)
-    and hold_entry(spans, entry, count)
-    and every index, span in spans {
-      span.line <= index and is_in_place(span, entry, ruler) and keeps_column(span, entry, ruler)
-    }
-}
-
-// The spans are of pieces before `index`, and after the first tab none has a stop beyond `at`.
-spec fn are_up_to(at: Int, index: Int, spans: [Span]) -> Bool {
-  every span in spans {
-    span.piece < index and (span.piece == 0 or span.stop.at <= at)
   }
 }
 
-// A piece's first row shares the line before it if it's clear of what's there.
-fn Ruler.line_for(self, row: Row, previous: Span?) -> Int {
-  last = previous else return 0
-  if row.from == 0 and @is_clear(row, last.end()) { last.line } else { last.line + 1 }
+// The rules that every ruler keeps hold for the pieces before `index`.
+spec fn is_set_up_to(index: Int, spans: [Span], entry: Entry, ruler: Ruler) -> Bool {
+  are_on_lines(spans, ruler.gap)
+    and hold_entry(spans, entry, position(entry, index, 0))
+    and every span in spans {
+      span.piece < index
+        and is_in_place(span, entry, ruler)
+        and keeps_column(span, entry, ruler)
+        and if all_fit(entry, ruler) { is_undisturbed(span, entry, ruler) }
+    }
 }
