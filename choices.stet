@@ -1,4 +1,5 @@
 // What happens when a piece is too long for the one after it, unless the ruler keeps its columns.
+// Only a fitted ruler has column edges, and it does keep its columns, so every edge here is 0.
 
 part of tabstops
 
@@ -22,7 +23,12 @@ fn Ruler.choose_spans(self, entry: Entry) -> List<Span> {
     stop = @choose_stop(entry, index, spans.last(), edit moves)
 
     // A piece that has displaced the next one has no need to make room for it.
-    rows = if moves.is_empty() { @choose_rows(entry, index, stop) } else { @rows(piece, stop) }
+    rows = if moves.is_empty() {
+      @choose_rows(entry, index, stop)
+    } else {
+      @rows(piece, stop, edge: 0)
+    }
+
     @put_on_lines(rows, index, stop, edit spans)
     spec last_at = if index == 0 { -1 } else { stop.at }
   }
@@ -45,19 +51,21 @@ fn Ruler.choose_rows(self, entry: Entry, index: Size, stop: Stop) -> List<Row> {
   }
 
   piece = entry.pieces[index]
-  run_on = @rows(piece, stop)
+  run_on = @rows(piece, stop, edge: 0)
   next = entry.piece_after(index) else return run_on
-  next_x = @rows(entry.pieces[next], @own_stop(entry, next))[0].x
+  next_x = @rows(entry.pieces[next], @own_stop(entry, next), edge: 0)[0].x
 
   // Clearing the zone is enough if the next piece starts well inside it.
   limit = next_x - @gap
   if limit < 0 or limit >= @zone_start() { return run_on }
 
-  in_column = @wrapped(piece, stop, limit)
+  in_column = @wrapped(piece, stop, Band { left: 0, right: limit })
+  fits_column = in_column.all(row => row.fit is :aligned and row.end() <= limit)
+  if not fits_column { return run_on }
+
   is_next_pushed = @moves_after(entry, next, run_on[run_on.size - 1].end()) is none
   run_on_lines = run_on.size + if is_next_pushed { 1 } else { 0 }
-  fits_column = in_column.all(row => row.fit is :aligned)
-  if fits_column and in_column.size <= run_on_lines { in_column } else { run_on }
+  if in_column.size <= run_on_lines { in_column } else { run_on }
 }
 
 // Returns the index of the next piece that has any words.
@@ -118,7 +126,8 @@ fn Ruler.moves_after(self, entry: Entry, index: Size, taken: Int) -> Deque<Move>
   claim if result is some(moves) { are_moves_from(index, moves, entry, self) }
   claim if fits_after(taken, index, entry, self) { result is some(moves) and moves.size == 0 }
 
-  if @is_clear(@rows(entry.pieces[index], @own_stop(entry, index))[0].x, taken) { return Deque() }
+  own_x = @rows(entry.pieces[index], @own_stop(entry, index), edge: 0)[0].x
+  if @is_clear(own_x, taken) { return Deque() }
   @move_on(entry, index, taken)
 }
 

@@ -45,7 +45,7 @@ fn Ruler.rows_in_columns(self, entry: Entry) -> List<List<Row>> {
     stop = @own_stop(entry, index)
     edge = @left_edge(index)
     rows = if next_x is some(x) {
-      @rows_before(piece, stop, x - @gap, edge)
+      @rows_before(piece, stop, edge, limit: x - @gap)
     } else {
       @rows(piece, stop, edge)
     }
@@ -59,7 +59,7 @@ fn Ruler.rows_in_columns(self, entry: Entry) -> List<List<Row>> {
 }
 
 // Sets a piece so that its lines end by `limit`, as far as they can without leaving its column.
-fn Ruler.rows_before(self, piece: Piece, stop: Stop, limit: Int, edge: Length) -> List<Row> {
+fn Ruler.rows_before(self, piece: Piece, stop: Stop, edge: Length, limit: Int) -> List<Row> {
   require not piece.is_empty()
   proved require @keeps_columns and is_edge_for(edge, stop, self)
   claim hold_words(result, piece.words.size)
@@ -78,15 +78,7 @@ fn Ruler.rows_before(self, piece: Piece, stop: Stop, limit: Int, edge: Length) -
   if @is_for_numbers(stop) or not has_room { return run_on }
 
   prove not stays_whole(piece, stop, self) and is_text_stop(stop, self) and fits_at(stop, 0, limit)
-  wrapped = @wrapped(piece, stop, Length(limit), edge)
-  wrapped.map(row => @kept_at_stop(row, stop))
-}
-
-// A word may give up its hanging indent for the next piece. If it moved any further it would stand
-// under another column, so it sticks out instead, and only gives way to the margins and the zone.
-fn Ruler.kept_at_stop(self, row: Row, stop: Stop) -> Row {
-  if row.fit is :shifted and stop.align is :left and row.x >= stop.at { return row }
-  @placed(row.from, row.to, row.width, stop, @zone_start())
+  @wrapped(piece, stop, Band { left: edge, right: Length(limit) })
 }
 
 // The pieces from `first` on have sound rows, and are whole wherever `set` claims that they are.

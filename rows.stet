@@ -14,9 +14,13 @@ data Row { from: Size, to: Size, x: Length, width: Length, fit: Fit }
 
 fn Row.end(self) -> Int { @x + @width }
 
-// A number is left whole where the page can hold it, which is how it gets into the zone. All else
-// wraps between `edge` and the zone, unless it can't start at its stop, and lies there when whole.
-fn Ruler.rows(self, piece: Piece, stop: Stop, edge: Length = 0) -> List<Row> {
+// Sets a piece as if it were alone on the page. `edge` is the left edge of its fitted column, or 0
+// if it has none. The first of these that applies is used:
+// 1. A number stays whole if the page can hold it, and may then enter the zone.
+// 2. If the first word doesn't fit at the stop, the piece is shifted whole, as long as that leaves
+//    all of it between the edge and the zone.
+// 3. The piece wraps between the edge and the zone.
+fn Ruler.rows(self, piece: Piece, stop: Stop, edge: Length) -> List<Row> {
   require not piece.is_empty()
   proved require is_edge_for(edge, stop, self)
   claim hold_words(result, piece.words.size)
@@ -32,11 +36,12 @@ fn Ruler.rows(self, piece: Piece, stop: Stop, edge: Length = 0) -> List<Row> {
   may_enter_zone = @is_for_numbers(stop) and not ends_on_edge
   if may_enter_zone and @whole(piece, stop) is some(number) { return [number] }
 
-  wrapped = @wrapped(piece, stop, @zone_start(), edge)
+  band = Band { left: edge, right: @zone_start() }
+  wrapped = @wrapped(piece, stop, band)
   if wrapped[0].fit is :aligned { return wrapped }
 
   whole = @whole(piece, stop) else return wrapped
-  if edge <= whole.x and whole.end() <= @zone_start() { [whole] } else { wrapped }
+  if band.left <= whole.x and whole.end() <= band.right { [whole] } else { wrapped }
 }
 
 // Sets a piece on one line. Returns none if it's wider than the page.
@@ -60,38 +65,46 @@ fn Ruler.whole(self, piece: Piece, stop: Stop) -> Row? {
   Row { from: 0, to, x, width, fit: if x == aligned_x { :aligned } else { :shifted } }
 }
 
-// Breaks a piece into lines between `edge` and `limit`, with as many words on each as will fit.
-fn Ruler.wrapped(self, piece: Piece, stop: Stop, limit: Length, edge: Length = 0) -> List<Row> {
-  proved require edge <= stop.at
+// Breaks a piece into lines, with as many words on each as will fit in a band. A word that doesn't
+// fit there has a line to itself.
+fn Ruler.wrapped(self, piece: Piece, stop: Stop, band: Band) -> List<Row> {
+  proved require band.left <= stop.at and band.right <= @zone_start()
   claim hold_words(result, piece.words.size)
-  claim every row in result { is_wrapped(row, piece, stop, self, limit) }
-  claim every row in result { keeps_edge(row, edge) }
-  claim if fits_at(stop, 0, limit) {
-    every row in result { row.fit is :aligned or row.to == row.from + 1 }
+  claim every row in result { is_wrapped(row, piece, stop, self, band) }
+  claim every row in result { keeps_edge(row, band.left) }
+  claim if fits_at(stop, 0, band.right) {
+    every row in result {
+      (row.fit is :aligned and row.x + row.width <= band.right) or row.to == row.from + 1
+    }
   }
 
-  claim if piece.words.size > 0 and fits_between(edge, limit, piece, stop) { result.size == 1 }
-  claim if result.size > 0 and (stop.at < limit or stop.align is :right) {
-    (result[0].fit is :aligned) == fits_at(stop, piece.words[0].width, limit)
+  claim if piece.words.size > 0 and fits_between(piece, stop, band) { result.size == 1 }
+  claim if result.size > 0 and (stop.at < band.right or stop.align is :right) {
+    (result[0].fit is :aligned) == fits_at(stop, piece.words[0].width, @zone_start())
   }
 
   var rows = List<Row>(), from: Size = 0
   while from < piece.words.size {
     decreases piece.words.size - from
-    invariant if fits_between(edge, limit, piece, stop) and rows.size > 0 {
+    invariant if fits_between(piece, stop, band) and rows.size > 0 {
       rows.size == 1 and from == piece.words.size
     }
 
-    (to, width) = piece.fill(from, stop.room(edge, limit) - @hang_at(stop, from))
-    rows.push(@placed(from, to, width, stop, limit))
+    (to, width) = piece.fill(from, stop.room(band) - @hang_at(stop, from))
+    rows.push(@placed(from, to, width, stop, band))
     from = to
   }
 
   rows
 }
 
-// Puts one line of a wrapped piece as near to its stop as it can be, if it has to end by `limit`.
-fn Ruler.placed(self, from: Size, to: Size, width: Length, stop: Stop, limit: Length) -> Row {
+// Puts one line of a wrapped piece as near to its stop as it can be.
+fn Ruler.placed(self, from: Size, to: Size, width: Length, stop: Stop, band: Band) -> Row {
+  // A word may give up its hanging indent to end in the band. If it moved any further it would
+  // stand under another column, so it sticks out instead, and only gives way to the margins and the
+  // zone.
+  fits_without_hang = stop.align is :left and stop.at + width <= band.right
+  limit = if fits_without_hang { band.right } else { @zone_start() }
   aligned_x = stop.aligned_x(width, point: width) + @hang_at(stop, from)
   x = aligned_x.clamp(0, max(limit - width, 0))
 
@@ -131,15 +144,15 @@ fn Stop.aligned_x(self, width: Length, point: Length) -> Int {
   }
 }
 
-// How wide a line at this stop may be if it has to lie between `edge` and `limit`. From a stop
-// that's past the limit, every line is shifted anyway, so it may as well be full.
-fn Stop.room(self, edge: Length, limit: Length) -> Int {
-  if @at >= limit { return limit - edge }
+// How wide a line at this stop may be if it has to lie in a band. From a stop that's past the band,
+// every line is shifted anyway, so it may as well be full.
+fn Stop.room(self, band: Band) -> Int {
+  if @at >= band.right { return band.right - band.left }
 
   match @align {
-    :left => limit - @at
-    :right | :decimal => @at - edge
-    :center => min(2 * (@at - edge) + 1, 2 * (limit - @at))
+    :left => band.right - @at
+    :right | :decimal => @at - band.left
+    :center => min(2 * (@at - band.left) + 1, 2 * (band.right - @at))
   }
 }
 
@@ -151,12 +164,14 @@ spec fn is_edge_for(edge: Int, stop: Stop, ruler: Ruler) -> Bool {
 
 spec fn keeps_edge(row: Row, edge: Int) -> Bool { edge <= row.x or row.to == row.from + 1 }
 
-spec fn fits_between(edge: Int, limit: Int, piece: Piece, stop: Stop) -> Bool {
-  fits_at(stop, width_of(piece.words), limit) and edge <= place_of(piece, stop)
+spec fn fits_between(piece: Piece, stop: Stop, band: Band) -> Bool {
+  fits_at(stop, width_of(piece.words), band.right) and band.left <= place_of(piece, stop)
 }
 
-// What's known of a row that was wrapped to end by `limit`.
-spec fn is_wrapped(row: Row, piece: Piece, stop: Stop, ruler: Ruler, limit: Int) -> Bool {
+// What's known of a row that was wrapped in a band.
+spec fn is_wrapped(row: Row, piece: Piece, stop: Stop, ruler: Ruler, band: Band) -> Bool {
+  may_lose_hang = stop.align is :left and stop.at + row.width <= band.right
+  limit = if may_lose_hang { band.right } else { ruler.width - ruler.number_zone }
   is_measured(row, piece) and match row.fit {
     :aligned => row.x + row.width <= limit and would_align(row.x, row, piece, stop, ruler)
     :shifted => {

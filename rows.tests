@@ -3,7 +3,7 @@ fn rows_at(at: Length, align: Align, text: Str) -> List<(Int, Text, Fit)> {
   grid = Grid { pitch: 2, dot_width: 1 }
   ruler = Ruler.new(width: 20, stops: [], number_zone: 4, gap: 1, grid, hang: 2)
   piece = Piece.of_text(text, word => word.size)
-  ruler.rows(piece, Stop { at, align })
+  ruler.rows(piece, Stop { at, align }, edge: 0)
     .map(row => (Int(row.x), joined(piece.words[row.from..row.to]), row.fit))
 }
 
@@ -36,9 +36,9 @@ test "a number on the zone's edge stays whole, even if its first word has no wid
   grid = Grid { pitch: 2, dot_width: 1 }
   ruler = Ruler.new(width: 20, stops: [], number_zone: 14, gap: 1, grid)
   number = Piece { words: [Word { width: 0 }, Word { width: 6, space_before: 1 }] }
-  expect ruler.rows(number, Stop { at: 6 })
+  expect ruler.rows(number, Stop { at: 6 }, edge: 0)
     == [Row { from: 0, to: 2, x: 6, width: 7, fit: :aligned }]
-  expect ruler.rows(number, Stop { at: 6, align: :center })
+  expect ruler.rows(number, Stop { at: 6, align: :center }, edge: 0)
     == [Row { from: 0, to: 2, x: 3, width: 7, fit: :aligned }]
 }
 

@@ -6,7 +6,7 @@ pub type Align = left | right | center | decimal
 // If a stop has a leader, dots fill the gap before its piece.
 pub data Stop { at: Length, align: Align = :left, has_leader: Bool = false }
 
-// The part of the page that one column takes.
+// The part of the page that one column takes, or that a piece is wrapped in.
 pub data Band { left: Length, right: Length }
 
 // The left margin is at 0, and the right one is at `width`.
