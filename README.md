@@ -279,7 +279,7 @@ with a line to itself.
 | `:too_wide` | It's one word that's wider than the room left of the zone, and isn't in a number that stays whole. It starts at the left margin, and may cross the right one. |
 
 ## What's proved
-These hold for `Ruler.set`, with every ruler and entry. rules.stet has their exact terms.
+These hold for `Ruler.set`, with every ruler and entry. terms/ has their exact terms.
 - Pieces never overlap, and those on one line are at least `gap` apart.
 - No piece crosses a margin, except a word that's reported as too wide. A word is only reported in
   the case that the table gives.
@@ -315,7 +315,7 @@ These hold for `Ruler.set`, with every ruler and entry. rules.stet has their exa
   There are no other runs, and no two overlap.
 - It fails exactly when a piece with words has no stop. It never panics, and it always ends.
 
-These hold for `Ruler.fit`, with every list. Their exact terms are in fitting_rules.stet and
+These hold for `Ruler.fit`, with every list. Their exact terms are in terms/fitting.stet and
 promises.stet.
 - When an entry of the list is set with the fitted ruler, each of its numbers is whole, in the zone
   and aligned at its own stop, and they all share one line. Every other piece is set at its own stop

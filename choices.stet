@@ -186,10 +186,6 @@ spec fn fits_after(taken: Int, index: Int, entry: Entry, ruler: Ruler) -> Bool {
   fits_whole(piece, own, edge: 0, ruler) and taken + ruler.gap <= place_of(piece, own)
 }
 
-spec fn are_empty(from: Int, to: Int, entry: Entry) -> Bool {
-  every piece in from..to { not has_words(entry, piece) }
-}
-
 // The moves are of the pieces that have words, from `index` on with none left out. Each is to a
 // later stop that its piece may use, and that's beyond the one before it.
 spec fn are_in_turn(index: Int, moves: Deque<Move>, entry: Entry, ruler: Ruler) -> Bool {

@@ -229,9 +229,3 @@ spec fn edge_after(count: Int, widths: [Length], gutter: Int) -> Int {
   if not (0 <= count <= widths.size) { return 0 }
   widths[..count].sum() + (count - 1) * gutter
 }
-
-spec fn are_spaced(bands: [Band], gutter: Int) -> Bool {
-  every j in 0..bands.size {
-    every i in 0..j { bands[i].right + gutter <= bands[j].left }
-  }
-}

@@ -164,10 +164,6 @@ spec fn is_edge_for(edge: Int, stop: Stop, ruler: Ruler) -> Bool {
 
 spec fn keeps_edge(row: Row, edge: Int) -> Bool { edge <= row.x or row.to == row.from + 1 }
 
-spec fn fits_between(piece: Piece, stop: Stop, band: Band) -> Bool {
-  fits_at(stop, width_of(piece.words), band.right) and band.left <= place_of(piece, stop)
-}
-
 // What's known of a row that was wrapped in a band.
 spec fn is_wrapped(row: Row, piece: Piece, stop: Stop, ruler: Ruler, band: Band) -> Bool {
   may_lose_hang = stop.align is :left and stop.at + row.width <= band.right

@@ -14,12 +14,21 @@ part choices
 part columns
 part layout
 part leaders
-part rules
 part needs
 part shares
 part fitting
-part fitting_rules
 part promises
+
+// The terms that the public claims are written in. They share no code with what they describe, so
+// that one slip can't change both. A term that only a helper's proof needs is beside that helper.
+part terms/rulers
+part terms/entries
+part terms/places
+part terms/rows
+part terms/spans
+part terms/dots
+part terms/fitting
+
 part proofs/bands
 part proofs/numbers
 

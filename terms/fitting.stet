@@ -1,4 +1,4 @@
-// The terms that the claims about fitting are written in. They share no code with the fitting.
+// Terms for what a list's columns need, and for how it's set with its fitted ruler.
 // `columns` includes column 0 here, and the first `texts` of them hold text.
 
 part of tabstops
