@@ -42,7 +42,7 @@ fn Ruler.choose_rows(self, entry: Entry, index: Size, stop: Stop) -> List<Row> {
   proved require has_stops(entry, self) and has_words(entry, index)
   claim hold_words(result, entry.pieces[index].words.size)
   claim every row in result { is_sound(row, entry.pieces[index], stop, self) }
-  claim if not is_text_stop(stop, self) and is_inside(entry.pieces[index], stop, @width) {
+  claim if not is_text_stop(stop, self) and piece_fits_up_to(entry.pieces[index], stop, @width) {
     result.size == 1 and is_whole_at(result[0], entry.pieces[index], stop)
   }
 
@@ -86,7 +86,7 @@ fn Ruler.choose_stop(
 ) -> Stop {
   proved require has_stops(entry, self) and has_words(entry, index)
   proved require (index > 0 or previous is none) and are_moves_from(index, moves, entry, self)
-  claim may_use(result, index, entry, self) and has_room_at(result, index, entry, self)
+  claim may_use(result, index, entry, self) and fits_if_moved(result, index, entry, self)
   claim are_moves_from(index + 1, moves, entry, self)
   claim index == 0 or are_beyond(result.at, index + 1, moves, entry, self)
   claim every at: Int {
@@ -97,7 +97,7 @@ fn Ruler.choose_stop(
     result == own_stop_of(index, entry, self) and moves.size == 0
   }
 
-  claim if previous is some(span) and fits_after(span.x + span.width, index, entry, self) {
+  claim if previous is some(span) and piece_fits_after(span.x + span.width, index, entry, self) {
     (old moves).size > 0 or (result == own_stop_of(index, entry, self) and moves.size == 0)
   }
 
@@ -124,7 +124,7 @@ data Move { piece: Size, stop: Stop }
 fn Ruler.moves_after(self, entry: Entry, index: Size, taken: Int) -> Deque<Move>? {
   proved require has_stops(entry, self) and has_words(entry, index) and index > 0
   claim if result is some(moves) { are_moves_from(index, moves, entry, self) }
-  claim if fits_after(taken, index, entry, self) { result is some(moves) and moves.size == 0 }
+  claim if piece_fits_after(taken, index, entry, self) { result is some(moves) and moves.size == 0 }
 
   own_x = @rows(entry.pieces[index], @own_stop(entry, index), edge: 0)[0].x
   if @is_clear(own_x, taken) { return Deque() }
@@ -180,10 +180,10 @@ spec fn have_stops_up_to(at: Int, spans: [Span]) -> Bool {
 }
 
 // A piece fits whole at its own stop, on a line that's taken up to `taken`.
-spec fn fits_after(taken: Int, index: Int, entry: Entry, ruler: Ruler) -> Bool {
+spec fn piece_fits_after(taken: Int, index: Int, entry: Entry, ruler: Ruler) -> Bool {
   piece = entry.pieces.get(index) else return false
   own = own_stop_of(index, entry, ruler)
-  fits_whole(piece, own, edge: 0, ruler) and taken + ruler.gap <= place_of(piece, own)
+  piece_fits_where_allowed(piece, own, edge: 0, ruler) and taken + ruler.gap <= place_of(piece, own)
 }
 
 // The moves are of the pieces that have words, from `index` on with none left out. Each is to a
@@ -196,7 +196,7 @@ spec fn are_in_turn(index: Int, moves: Deque<Move>, entry: Entry, ruler: Ruler) 
       and are_empty(from, piece, entry)
       and has_words(entry, piece)
       and may_use(stop, piece, entry, ruler)
-      and has_room_at(stop, piece, entry, ruler)
+      and fits_if_moved(stop, piece, entry, ruler)
       and own_stop_of(piece, entry, ruler).at < stop.at
       and (n == 0 or moves[n - 1].stop.at < stop.at)
   }

@@ -66,18 +66,20 @@ fn Ruler.rows_before(self, piece: Piece, stop: Stop, edge: Length, limit: Int) -
   claim every row in result { is_sound(row, piece, stop, self) }
   claim every row in result { makes_room(row, piece, stop, self, limit) }
   claim every row in result { keeps_edge(row, edge) }
-  claim if fits_whole(piece, stop, edge, self)
-      and (not is_text_stop(stop, self) or is_inside(piece, stop, limit)) {
+  claim if piece_fits_where_allowed(piece, stop, edge, self)
+      and (not is_text_stop(stop, self) or piece_fits_up_to(piece, stop, limit)) {
     result.size == 1 and is_whole_at(result[0], piece, stop)
   }
 
   run_on = @rows(piece, stop, edge)
   if limit >= @zone_start() or run_on.all(row => row.end() <= limit) { return run_on }
 
-  has_room = stop.at < limit or (stop.at == limit and stop.align is :right)
-  if @is_for_numbers(stop) or not has_room { return run_on }
+  stop_leaves_room = stop.at < limit or (stop.at == limit and stop.align is :right)
+  if @is_for_numbers(stop) or not stop_leaves_room { return run_on }
 
-  prove not stays_whole(piece, stop, self) and is_text_stop(stop, self) and fits_at(stop, 0, limit)
+  prove not stays_whole(piece, stop, self)
+    and is_text_stop(stop, self)
+    and line_fits_up_to(stop, 0, limit)
   @wrapped(piece, stop, Band { left: edge, right: Length(limit) })
 }
 
@@ -87,7 +89,7 @@ spec fn are_set_from(first: Int, columns: [List<Row>], entry: Entry, ruler: Rule
     piece = entry.pieces[n]
     stop = own_stop_of(n, entry, ruler)
     edge = edge_of(n, ruler)
-    is_number = not is_text_stop(stop, ruler) and fits_whole(piece, stop, edge, ruler)
+    is_number = not is_text_stop(stop, ruler) and piece_fits_where_allowed(piece, stop, edge, ruler)
     if n >= first and has_words(entry, n) {
       hold_words(rows, piece.words.size)
         and (every row in rows { is_sound(row, piece, stop, ruler) and keeps_edge(row, edge) })

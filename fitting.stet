@@ -196,7 +196,7 @@ fn stops_in(bands: [Band], columns: [Column], needs: [Need]) -> List<Stop> {
   }
 
   claim are_stops_for(result, columns)
-  claim every tab, stop in result { is_placed(stop, bands[tab + 1], needs[tab + 1]) }
+  claim every tab, stop in result { holds_stop(bands[tab + 1], stop, needs[tab + 1].before) }
 
   var stops = List<Stop>()
   for index in 1..bands.size {
@@ -213,15 +213,6 @@ fn stops_in(bands: [Band], columns: [Column], needs: [Need]) -> List<Stop> {
   }
 
   stops
-}
-
-spec fn is_placed(stop: Stop, band: Band, need: Need) -> Bool {
-  band.left <= stop.at <= band.right and match stop.align {
-    :left => stop.at == band.left
-    :right => stop.at == band.right
-    :center => stop.at == (band.left + band.right) / 2
-    :decimal => stop.at == band.left + need.before
-  }
 }
 
 // Where the first `count` columns end if there's no spare room.

@@ -55,11 +55,11 @@ pub fn Ruler.set(self, entry: Entry) -> Layout fails NoStop {
   }
 
   claim if succeeds {
-    every span in result.spans { keeps_column(span, entry, self) }
+    every span in result.spans { keeps_number_aligned(span, entry, self) }
   }
 
   claim if succeeds {
-    every span in result.spans { spares_zone(span, entry, self) }
+    every span in result.spans { keeps_text_out_of_zone(span, entry, self) }
   }
 
   claim if succeeds {
@@ -145,7 +145,7 @@ spec fn is_set_up_to(index: Int, spans: [Span], entry: Entry, ruler: Ruler) -> B
     and every span in spans {
       span.piece < index
         and is_in_place(span, entry, ruler)
-        and keeps_column(span, entry, ruler)
+        and keeps_number_aligned(span, entry, ruler)
         and if all_fit(entry, ruler) { is_undisturbed(span, entry, ruler) }
     }
 }

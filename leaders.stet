@@ -41,7 +41,7 @@ fn Ruler.leader_start(self, previous: Span, line: Size) -> Int {
 // Returns all of the grid's dots that lie wholly in `start..end`, if there are enough of them.
 fn Grid.dots(self, line: Size, start: Int, end: Int) -> Dots? {
   require @pitch > 0, start >= 0, -(1 << 60) <= end <= 1 << 60
-  claim (result is not none) == has_room(start, end, self)
+  claim (result is not none) == has_room_for_dots(start, end, self)
   claim if result is some(dots) {
     dots.line == line and is_on_grid(dots, self) and fills(dots, start, end, self)
   }

@@ -27,7 +27,7 @@ fn Ruler.rows(self, piece: Piece, stop: Stop, edge: Length) -> List<Row> {
   claim every row in result { is_sound(row, piece, stop, self) }
   claim every row in result { not has_less_hang(row, stop, self) }
   claim every row in result { keeps_edge(row, edge) }
-  claim if fits_whole(piece, stop, edge, self) {
+  claim if piece_fits_where_allowed(piece, stop, edge, self) {
     result.size == 1 and is_whole_at(result[0], piece, stop)
   }
 
@@ -72,21 +72,21 @@ fn Ruler.wrapped(self, piece: Piece, stop: Stop, band: Band) -> List<Row> {
   claim hold_words(result, piece.words.size)
   claim every row in result { is_wrapped(row, piece, stop, self, band) }
   claim every row in result { keeps_edge(row, band.left) }
-  claim if fits_at(stop, 0, band.right) {
+  claim if line_fits_up_to(stop, 0, band.right) {
     every row in result {
       (row.fit is :aligned and row.x + row.width <= band.right) or row.to == row.from + 1
     }
   }
 
-  claim if piece.words.size > 0 and fits_between(piece, stop, band) { result.size == 1 }
+  claim if piece.words.size > 0 and text_fits_in_band(piece, stop, band) { result.size == 1 }
   claim if result.size > 0 and (stop.at < band.right or stop.align is :right) {
-    (result[0].fit is :aligned) == fits_at(stop, piece.words[0].width, @zone_start())
+    (result[0].fit is :aligned) == line_fits_up_to(stop, piece.words[0].width, @zone_start())
   }
 
   var rows = List<Row>(), from: Size = 0
   while from < piece.words.size {
     decreases piece.words.size - from
-    invariant if fits_between(piece, stop, band) and rows.size > 0 {
+    invariant if text_fits_in_band(piece, stop, band) and rows.size > 0 {
       rows.size == 1 and from == piece.words.size
     }
 
@@ -158,8 +158,8 @@ fn Stop.room(self, band: Band) -> Int {
 
 // An edge that isn't the margin is that of a fitted text column, which holds this stop.
 spec fn is_edge_for(edge: Int, stop: Stop, ruler: Ruler) -> Bool {
-  zone = ruler.width - ruler.number_zone
-  edge == 0 or (ruler.keeps_columns and edge <= stop.at and fits_at(stop, 0, zone))
+  edge == 0
+    or (ruler.keeps_columns and edge <= stop.at and line_fits_up_to(stop, 0, zone_edge(ruler)))
 }
 
 spec fn keeps_edge(row: Row, edge: Int) -> Bool { edge <= row.x or row.to == row.from + 1 }
@@ -167,7 +167,7 @@ spec fn keeps_edge(row: Row, edge: Int) -> Bool { edge <= row.x or row.to == row
 // What's known of a row that was wrapped in a band.
 spec fn is_wrapped(row: Row, piece: Piece, stop: Stop, ruler: Ruler, band: Band) -> Bool {
   may_lose_hang = stop.align is :left and stop.at + row.width <= band.right
-  limit = if may_lose_hang { band.right } else { ruler.width - ruler.number_zone }
+  limit = if may_lose_hang { band.right } else { zone_edge(ruler) }
   is_measured(row, piece) and match row.fit {
     :aligned => row.x + row.width <= limit and would_align(row.x, row, piece, stop, ruler)
     :shifted => {

@@ -26,7 +26,7 @@ pub type Ruler {
   pub readonly text_bands: List<Band>,
 } where number_zone <= width and 0 < grid.dot_width <= grid.pitch
   claim are_in_order(@stops, @width)
-  claim hold_stops(@text_bands, @stops, @width - @number_zone)
+  claim are_text_bands(@text_bands, @stops, @width - @number_zone)
   claim @keeps_columns or @text_bands.is_empty()
 
 // A number in one of these cases is the index of the stop that's at fault.

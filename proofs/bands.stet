@@ -18,11 +18,11 @@ spec fn is_laid_out(
     and gutter >= max(ruler.gap, 1)
     and are_spaced(bands, gutter)
     and bands[0].left == 0
-    and bands[texts - 1].right == ruler.width - ruler.number_zone
+    and bands[texts - 1].right == zone_edge(ruler)
     and ruler.text_bands == bands[..texts]
     and are_stops_for(ruler.stops, columns)
     and every band in bands { band.left <= band.right <= ruler.width }
-    and every tab, stop in ruler.stops { is_placed(stop, bands[tab + 1], needs[tab + 1]) }
+    and every tab, stop in ruler.stops { holds_stop(bands[tab + 1], stop, needs[tab + 1].before) }
 }
 
 // The columns from `first` on are as wide as they need to be.

@@ -8,7 +8,7 @@ proof fn numbers_stay(spans: [Span], entry: Entry, ruler: Ruler, texts: Int) {
   require texts > 0 and numbers_fit(entry, ruler, texts) and waste_no_line(spans, ruler.gap)
   require hold_entry(spans, entry, position(entry, entry.pieces.size, 0))
   require every span in spans {
-    is_in_place(span, entry, ruler) and keeps_column(span, entry, ruler)
+    is_in_place(span, entry, ruler) and keeps_number_aligned(span, entry, ruler)
   }
 
   claim numbers_line_up(spans, entry, ruler, texts)

@@ -38,7 +38,7 @@ spec fn fills(dots: Dots, start: Int, end: Int, grid: Grid) -> Bool {
 }
 
 // The shortest run that's allowed would fit in `start..end`, from the grid's first place there.
-spec fn has_room(start: Int, end: Int, grid: Grid) -> Bool {
+spec fn has_room_for_dots(start: Int, end: Int, grid: Grid) -> Bool {
   if grid.pitch == 0 { return false }
   first = (start + grid.pitch - 1) / grid.pitch * grid.pitch
   first + max(grid.min_dots - 1, 0) * grid.pitch + grid.dot_width <= end
@@ -63,7 +63,9 @@ spec fn are_wanted(leaders: [Dots], count: Int, spans: [Span], indent: Int, rule
 spec fn miss_no_gap(leaders: [Dots], count: Int, spans: [Span], indent: Int, ruler: Ruler) -> Bool {
   every index, span in spans {
     start = gap_start(index, spans, indent, ruler)
-    if index < count and wants_dots(span) and has_room(start, span.x - ruler.gap, ruler.grid) {
+    if index < count
+        and wants_dots(span)
+        and has_room_for_dots(start, span.x - ruler.gap, ruler.grid) {
       any dots in leaders { leads_to(index, dots, spans, indent, ruler) }
     }
   }

@@ -15,6 +15,7 @@ spec fn are_empty(from: Int, to: Int, entry: Entry) -> Bool {
   every piece in from..to { not has_words(entry, piece) }
 }
 
+// `next` is the first piece after `piece` that has words.
 spec fn is_next(next: Int, piece: Int, entry: Entry) -> Bool {
   piece < next and has_words(entry, next) and are_empty(piece + 1, next, entry)
 }

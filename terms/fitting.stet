@@ -107,8 +107,8 @@ spec fn numbers_fit(entry: Entry, ruler: Ruler, texts: Int) -> Bool {
     stop = own_stop_of(j, entry, ruler)
     if j >= texts and piece.words.size > 0 {
       not is_text_stop(stop, ruler)
-        and place_of(piece, stop) >= ruler.width - ruler.number_zone
-        and is_inside(piece, stop, ruler.width)
+        and place_of(piece, stop) >= zone_edge(ruler)
+        and piece_fits_up_to(piece, stop, ruler.width)
         and every i in 0..j {
           earlier = entry.pieces[i]
           end = place_of(earlier, own_stop_of(i, entry, ruler)) + width_of(earlier.words)
@@ -134,7 +134,7 @@ spec fn is_in_zone(span: Span, entry: Entry, ruler: Ruler) -> Bool {
   has_words(entry, span.piece)
     and span.stop == own_stop_of(span.piece, entry, ruler)
     and is_whole_at(row_of(span), entry.pieces[span.piece], span.stop)
-    and ruler.width - ruler.number_zone <= span.x
+    and zone_edge(ruler) <= span.x
     and span.x + span.width <= ruler.width
 }
 

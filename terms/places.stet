@@ -19,7 +19,7 @@ spec fn place_of(piece: Piece, stop: Stop) -> Int {
 
 // Whether a line of this width, aligned at a stop for text, lies between the left margin and
 // `limit`.
-spec fn fits_at(stop: Stop, width: Int, limit: Int) -> Bool {
+spec fn line_fits_up_to(stop: Stop, width: Int, limit: Int) -> Bool {
   match stop.align {
     :left => stop.at < limit and stop.at + width <= limit
     :right => width <= stop.at <= limit
@@ -28,18 +28,21 @@ spec fn fits_at(stop: Stop, width: Int, limit: Int) -> Bool {
   }
 }
 
-spec fn is_inside(piece: Piece, stop: Stop, limit: Int) -> Bool {
+// Whether a whole piece, aligned at any kind of stop, lies between the left margin and `limit`.
+spec fn piece_fits_up_to(piece: Piece, stop: Stop, limit: Int) -> Bool {
   place_of(piece, stop) >= 0 and place_of(piece, stop) + width_of(piece.words) <= limit
 }
 
-spec fn fits_between(piece: Piece, stop: Stop, band: Band) -> Bool {
-  fits_at(stop, width_of(piece.words), band.right) and band.left <= place_of(piece, stop)
+// Whether a whole piece, aligned at a stop for text, lies in a band.
+spec fn text_fits_in_band(piece: Piece, stop: Stop, band: Band) -> Bool {
+  line_fits_up_to(stop, width_of(piece.words), band.right) and band.left <= place_of(piece, stop)
 }
 
-// A piece mustn't start left of `edge`. Text has to end by the zone, and a number by the margin.
-spec fn fits_whole(piece: Piece, stop: Stop, edge: Int, ruler: Ruler) -> Bool {
-  limit = ruler.width - if is_text_stop(stop, ruler) { ruler.number_zone } else { 0 }
-  edge <= place_of(piece, stop) and is_inside(piece, stop, limit)
+// Whether a whole piece, aligned at its stop, lies where its kind may. It mustn't start left of
+// `edge`. Text has to end by the zone, and a number by the margin.
+spec fn piece_fits_where_allowed(piece: Piece, stop: Stop, edge: Int, ruler: Ruler) -> Bool {
+  limit = if is_text_stop(stop, ruler) { zone_edge(ruler) } else { ruler.width }
+  edge <= place_of(piece, stop) and piece_fits_up_to(piece, stop, limit)
 }
 
 // Every piece fits whole at its own stop, and is clear of each later one at theirs.
@@ -47,7 +50,7 @@ spec fn all_fit(entry: Entry, ruler: Ruler) -> Bool {
   every j, piece in entry.pieces {
     stop = own_stop_of(j, entry, ruler)
     piece.words.size == 0
-      or (fits_whole(piece, stop, edge_of(j, ruler), ruler) and every i in 0..j {
+      or (piece_fits_where_allowed(piece, stop, edge_of(j, ruler), ruler) and every i in 0..j {
         earlier = entry.pieces[i]
         end = place_of(earlier, own_stop_of(i, entry, ruler)) + width_of(earlier.words)
         earlier.words.size == 0 or end + ruler.gap <= place_of(piece, stop)
@@ -56,22 +59,21 @@ spec fn all_fit(entry: Entry, ruler: Ruler) -> Bool {
 }
 
 // A piece that has gone to a later stop would fit there whole, and outside the zone.
-spec fn has_room_at(stop: Stop, piece: Int, entry: Entry, ruler: Ruler) -> Bool {
+spec fn fits_if_moved(stop: Stop, piece: Int, entry: Entry, ruler: Ruler) -> Bool {
   stop == own_stop_of(piece, entry, ruler)
-    or (has_words(entry, piece)
-      and is_inside(entry.pieces[piece], stop, ruler.width - ruler.number_zone))
+    or (has_words(entry, piece) and piece_fits_up_to(entry.pieces[piece], stop, zone_edge(ruler)))
 }
 
 // These are README.md's cases in which the page can hold a piece, and it isn't wrapped. If columns
 // are kept, shifted text may have to wrap for the next piece.
 spec fn stays_whole(piece: Piece, stop: Stop, ruler: Ruler) -> Bool {
-  zone = ruler.width - ruler.number_zone
+  zone = zone_edge(ruler)
   width = width_of(piece.words)
   if piece.words.size == 0 or width > ruler.width { return false }
   if not is_text_stop(stop, ruler) { return stop.align is not :right or stop.at > zone }
 
   end_inside_margins = min(max(place_of(piece, stop), 0) + width, ruler.width)
-  not fits_at(stop, piece.words[0].width, zone)
+  not line_fits_up_to(stop, piece.words[0].width, zone)
     and end_inside_margins <= zone
     and not ruler.keeps_columns
 }

@@ -16,10 +16,11 @@ spec fn is_whole_at(row: Row, piece: Piece, stop: Stop) -> Bool {
   is_whole(row, piece) and row.fit is :aligned and row.x == place_of(piece, stop)
 }
 
+// All the rules for one row, which are defined below.
 spec fn is_sound(row: Row, piece: Piece, stop: Stop, ruler: Ruler) -> Bool {
   is_measured(row, piece)
     and keeps_margin(row, ruler)
-    and keeps_zone(row, piece, stop, ruler)
+    and is_whole_or_out_of_zone(row, piece, stop, ruler)
     and has_true_fit(row, piece, stop, ruler)
 }
 
@@ -32,16 +33,17 @@ spec fn is_measured(row: Row, piece: Piece) -> Bool {
 // margin is kept by the type of x.
 spec fn keeps_margin(row: Row, ruler: Ruler) -> Bool {
   if row.fit is :too_wide {
-    row.to == row.from + 1 and row.x == 0 and row.width > ruler.width - ruler.number_zone
+    row.to == row.from + 1 and row.x == 0 and row.width > zone_edge(ruler)
   } else {
     row.x + row.width <= ruler.width
   }
 }
 
-// Only such a piece enters the zone, apart from a word that's reported.
-spec fn keeps_zone(row: Row, piece: Piece, stop: Stop, ruler: Ruler) -> Bool {
+// A piece that has to stay whole does. Any other keeps out of the zone, apart from a word that's
+// reported.
+spec fn is_whole_or_out_of_zone(row: Row, piece: Piece, stop: Stop, ruler: Ruler) -> Bool {
   if stays_whole(piece, stop, ruler) { return is_whole(row, piece) and row.fit is not :too_wide }
-  row.fit is :too_wide or row.x + row.width <= ruler.width - ruler.number_zone
+  row.fit is :too_wide or row.x + row.width <= zone_edge(ruler)
 }
 
 spec fn has_true_fit(row: Row, piece: Piece, stop: Stop, ruler: Ruler) -> Bool {
@@ -67,7 +69,7 @@ spec fn would_align(x: Int, row: Row, piece: Piece, stop: Stop, ruler: Ruler) ->
 // stop, a wrapped line has no point to align, so it counts as shifted even if it ends there.
 spec fn is_least_shift(row: Row, piece: Piece, stop: Stop, ruler: Ruler) -> Bool {
   is_line = not stays_whole(piece, stop, ruler)
-  limit = ruler.width - if is_line { ruler.number_zone } else { 0 }
+  limit = if is_line { zone_edge(ruler) } else { ruler.width }
   hang = if stop.align is :left and row.from > 0 { ruler.hang } else { 0 }
   point = if is_line { row.width } else { piece.point else row.width }
   wanted = start_at(stop, row.width, point) + hang
@@ -84,7 +86,7 @@ spec fn has_less_hang(row: Row, stop: Stop, ruler: Ruler) -> Bool {
     and row.from > 0
     and row.to == row.from + 1
     and stop.at <= row.x < stop.at + ruler.hang
-    and row.x + row.width < ruler.width - ruler.number_zone
+    and row.x + row.width < zone_edge(ruler)
 }
 
 // A line ends by `limit`, apart from NOTES.md's cases in which it can't. A word that has given up
@@ -94,6 +96,6 @@ spec fn makes_room(row: Row, piece: Piece, stop: Stop, ruler: Ruler, limit: Int)
   row.x + row.width <= limit
     or not is_text_stop(stop, ruler)
     or stays_whole(piece, stop, ruler)
-    or not fits_at(stop, 0, limit)
-    or (row.to == row.from + 1 and not fits_at(stop, row.width, limit))
+    or not line_fits_up_to(stop, 0, limit)
+    or (row.to == row.from + 1 and not line_fits_up_to(stop, row.width, limit))
 }

@@ -68,7 +68,7 @@ spec fn share_no_stop(spans: [Span]) -> Bool {
 spec fn is_in_place(span: Span, entry: Entry, ruler: Ruler) -> Bool {
   span.piece < entry.pieces.size
     and may_use(span.stop, span.piece, entry, ruler)
-    and has_room_at(span.stop, span.piece, entry, ruler)
+    and fits_if_moved(span.stop, span.piece, entry, ruler)
     and is_sound(row_of(span), entry.pieces[span.piece], span.stop, ruler)
 }
 
@@ -82,17 +82,17 @@ spec fn is_undisturbed(span: Span, entry: Entry, ruler: Ruler) -> Bool {
 
 // A number that the margins allow at its own stop is drawn whole and exactly there, whatever else
 // is in the entry. Fitted text at a right stop on the zone's edge has to fit its column too.
-spec fn keeps_column(span: Span, entry: Entry, ruler: Ruler) -> Bool {
+spec fn keeps_number_aligned(span: Span, entry: Entry, ruler: Ruler) -> Bool {
   piece = entry.pieces.get(span.piece) else return false
   own = own_stop_of(span.piece, entry, ruler)
   is_text_stop(own, ruler)
-    or not fits_whole(piece, own, edge_of(span.piece, ruler), ruler)
+    or not piece_fits_where_allowed(piece, own, edge_of(span.piece, ruler), ruler)
     or is_whole_at(row_of(span), piece, own)
 }
 
 // The only text in the numbers' column is a single word that can't be kept out, and is reported.
-spec fn spares_zone(span: Span, entry: Entry, ruler: Ruler) -> Bool {
-  zone = ruler.width - ruler.number_zone
+spec fn keeps_text_out_of_zone(span: Span, entry: Entry, ruler: Ruler) -> Bool {
+  zone = zone_edge(ruler)
   span.x + span.width <= zone
     or not is_text_stop(own_stop_of(span.piece, entry, ruler), ruler)
     or (span.to == span.from + 1 and span.width > zone and span.fit is :too_wide)
