@@ -16,25 +16,31 @@ fn Need.width(self) -> i128 { max(@before + @after, 1) }
 
 fn Need.floor(self) -> i128 { min(max(@word, 1), @width()) }
 
-// Returns a need for each column. These include column 0, and the first `texts` of them hold text.
-fn needs_of(entries: [Entry], columns: [Column], texts: Size, hang: Length) -> List<Need> {
-  proved require align_of(0, columns) is :left
-  proved require every entry in entries { has_columns(entry, columns) }
-  claim result.size == columns.size
-  claim every n, need in result { is_need_of(need, entries, n, columns, texts) }
+// Returns a need for each column, from column 0 on.
+fn needs_of(entries: [Entry], outline: Outline, hang: Length) -> List<Need> {
+  proved require align_of(0, outline.all_columns) is :left
+  proved require every entry in entries { has_columns(entry, outline.all_columns) }
+  claim result.size == outline.all_columns.size
+  claim every n, need in result {
+    is_need_of(need, entries, n, outline.all_columns, outline.text_count)
+  }
 
-  var needs = List.filled(columns.size, Need {})
+  Outline { all_columns, text_count } = outline
+  var needs = List.filled(all_columns.size, Need {})
   for done, entry in entries {
     for index, piece in entry.pieces {
       // Only the columns before this piece's have been measured for this entry.
       invariant every n, need in needs {
-        is_need_of(need, entries[..if n < index { done + 1 } else { done }], n, columns, texts)
+        measured = if n < index { done + 1 } else { done }
+        is_need_of(need, entries[..measured], n, all_columns, text_count)
       }
 
-      if piece.is_empty() or entry.is_heading(index, columns[index].align, texts) { continue }
+      if piece.is_empty() or entry.is_heading(index, all_columns[index].align, text_count) {
+        continue
+      }
 
       indent = if index == 0 { entry.indent } else { 0 }
-      needs[index] = needs[index].widened(piece.need(columns[index].align, indent, hang))
+      needs[index] = needs[index].widened(piece.need(all_columns[index].align, indent, hang))
     }
   }
 
@@ -50,16 +56,18 @@ fn Need.widened(self, other: Need) -> Need {
 }
 
 // A heading is its entry's only text, so it can run on through the text columns after its own.
-fn Entry.is_heading(self, index: Size, align: Align, texts: Size) -> Bool {
+fn Entry.is_heading(self, index: Size, align: Align, text_count: Size) -> Bool {
   require index < @pieces.size
   claim result
     == (align is :left
-      and index + 1 < texts
+      and index + 1 < text_count
       and are_empty(0, index, self)
-      and are_empty(index + 1, texts, self))
+      and are_empty(index + 1, text_count, self))
 
   // Only one piece of an entry can run on, so the earlier ones are searched just once.
-  can_run_on = align is :left and index + 1 < texts and (@piece_after(index) else texts) >= texts
+  can_run_on = align is :left
+    and index + 1 < text_count
+    and (@piece_after(index) else text_count) >= text_count
   can_run_on and @pieces[..index].all(piece => piece.is_empty())
 }
 

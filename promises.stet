@@ -15,12 +15,12 @@ pub proof fn fitted_list_lines_up(
 ) {
   require entries.has(entry)
 
-  spec texts = columns.size + 1 - number_columns
+  spec text_count = columns.size + 1 - number_columns
 
   claim if Ruler.fit(
     entries, width, columns, number_columns, gutter, gap, grid, hang,
   ) returns fitted {
-    numbers_line_up(fitted.ruler.set(entry).spans, entry, fitted.ruler, texts)
+    numbers_line_up(fitted.ruler.set(entry).spans, entry, fitted.ruler, text_count)
   }
 
   claim if Ruler.fit(
@@ -33,7 +33,7 @@ pub proof fn fitted_list_lines_up(
     entries, width, columns, number_columns, gutter, gap, grid, hang,
   ) returns fitted {
     layout = fitted.ruler.set(entry)
-    if fitted.cut_columns.is_empty() and not has_heading(entry, [Column {}] + columns, texts) {
+    if fitted.cut_columns.is_empty() and not has_heading(entry, [Column {}] + columns, text_count) {
       layout.line_count() == 1
         and every span in layout.spans { is_undisturbed(span, entry, fitted.ruler) }
     }
@@ -43,7 +43,7 @@ pub proof fn fitted_list_lines_up(
   claim if Ruler.fit(
     entries, width, columns, number_columns, gutter, gap, grid, hang,
   ) returns fitted {
-    if fitted.cut_columns.is_empty() and has_several_cells(entry, texts) {
+    if fitted.cut_columns.is_empty() and has_several_cells(entry, text_count) {
       fitted.ruler.set(entry).line_count() == 1
     }
   }

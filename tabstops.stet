@@ -16,6 +16,7 @@ part layout
 part leaders
 part needs
 part shares
+part bands
 part fitting
 part promises
 
