@@ -68,13 +68,6 @@ fn Ruler.choose_rows(self, entry: Entry, index: Size, stop: Stop) -> List<Row> {
   if in_column.size <= run_on_lines { in_column } else { run_on }
 }
 
-// Returns the index of the next piece that has any words.
-fn Entry.piece_after(self, index: Size) -> Size? {
-  require index < @pieces.size
-
-  index + 1 + try @pieces[index + 1..].find_where(piece => not piece.is_empty())
-}
-
 // `moves` holds the moves of displaced pieces until their turns come. A piece that has to start a
 // new line goes back to its own stop.
 fn Ruler.choose_stop(
@@ -110,12 +103,6 @@ fn Ruler.choose_stop(
   moves.pop_front()?.stop else @own_stop(entry, index)
 }
 
-fn Ruler.own_stop(self, entry: Entry, index: Size) -> Stop {
-  require index <= @stops.size
-
-  if index == 0 { Stop { at: entry.indent } } else { @stops[index - 1] }
-}
-
 // A piece is set at this stop, which is later than its own.
 data Move { piece: Size, stop: Stop }
 
@@ -138,6 +125,7 @@ fn Ruler.move_on(self, entry: Entry, index: Size, taken: Int) -> Deque<Move>? {
   proved require has_stops(entry, self) and has_words(entry, index) and index > 0
   claim if result is some(moves) { are_moves_from(index, moves, entry, self) }
 
+  // A number's column says what it means, so no piece moves to or from a stop for numbers.
   onward = @stops[index - 1..]
   text_stops = onward.find_where(stop => @is_for_numbers(stop)) else onward.size
   needed = entry.pieces[index..].first_items(text_stops).count(piece => not piece.is_empty())
@@ -164,14 +152,6 @@ fn Ruler.move_on(self, entry: Entry, index: Size, taken: Int) -> Deque<Move>? {
   }
 
   none
-}
-
-// Whether a piece may start at x, on a line that's taken up to `taken`.
-fn Ruler.is_clear(self, x: Length, taken: Int) -> Bool { taken <= x - @gap }
-
-// A number's column says what it means, so no piece moves to or from such a stop.
-fn Ruler.is_for_numbers(self, stop: Stop) -> Bool {
-  stop.at >= @zone_start() or stop.align is :decimal
 }
 
 // After the first tab, no span has a stop beyond `at`.

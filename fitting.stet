@@ -118,7 +118,7 @@ fn outline_of(entries: [Entry], columns: [Column], number_columns: Size) -> Outl
   decimal = all_columns[..text_count].find_where(column => column.align is :decimal)
   if decimal is some(column) { fail :decimal_text_column(column) }
   for index, entry in entries {
-    if entry.piece_past(columns.size) is some(piece) { fail :no_column(index, piece) }
+    if entry.piece_after(columns.size) is some(piece) { fail :no_column(index, piece) }
   }
 
   Outline { all_columns, text_count }

@@ -1,4 +1,5 @@
-// How an entry's pieces are put together on lines.
+// How an entry's pieces are put together on lines. Their rows come from columns.stet if the ruler
+// keeps its columns, and otherwise from choices.stet.
 
 part of tabstops
 
@@ -91,16 +92,11 @@ pub fn Ruler.set(self, entry: Entry) -> Layout fails NoStop {
   claim never panics
   claim terminates
 
-  if entry.piece_past(@stops.size) is some(piece) { fail NoStop { piece } }
+  if entry.piece_after(@stops.size) is some(piece) { fail NoStop { piece } }
 
   spans = if @keeps_columns { @spans_in_columns(entry) } else { @choose_spans(entry) }
   leaders = @leaders(spans, entry.indent)
   Layout { spans, leaders }
-}
-
-// Returns the index of the first piece that has words and comes after more than this many tabs.
-fn Entry.piece_past(self, tabs: Size) -> Size? {
-  if tabs < @pieces.size { @piece_after(tabs) } else { none }
 }
 
 // Adds a piece's rows to the spans so far. Its first row shares the last line if it's clear of

@@ -1,3 +1,5 @@
+// The page and its stops.
+
 part of tabstops
 
 // Which point of a piece goes at its stop. A decimal piece that has no point ends there.
@@ -85,6 +87,21 @@ pub fn Ruler.new(
 
 // Where the number zone begins.
 pub fn Ruler.zone_start(self) -> Length { @width - @number_zone }
+
+// The stop that this piece of an entry belongs to. For the first piece, that's its indent.
+fn Ruler.own_stop(self, entry: Entry, index: Size) -> Stop {
+  require index <= @stops.size
+
+  if index == 0 { Stop { at: entry.indent } } else { @stops[index - 1] }
+}
+
+// Whether a piece at this stop counts as a number, whatever its words are.
+fn Ruler.is_for_numbers(self, stop: Stop) -> Bool {
+  stop.at >= @zone_start() or stop.align is :decimal
+}
+
+// Whether a piece may start at x, on a line that's taken up to `taken`.
+fn Ruler.is_clear(self, x: Length, taken: Int) -> Bool { taken <= x - @gap }
 
 // Where the column of this piece of an entry begins. Only fitted text has an edge of its own, and
 // all else may reach the left margin.

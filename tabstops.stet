@@ -9,6 +9,7 @@ import unicode
 
 part ruler
 part entry
+part point
 part rows
 part choices
 part columns
