@@ -1,8 +1,13 @@
 import ./monospace
-import ./pictures { columns, page_with, picture }
+import ./pictures { by_hand, dotted_right, picture }
 
 fn every_sixth() -> Ruler {
-  page_with([Stop { at: 6 }, Stop { at: 12 }, Stop { at: 18 }, Stop { at: 30, align: :right }])
+  by_hand(width: 30, zone: 5, [
+    Stop { at: 6 },
+    Stop { at: 12 },
+    Stop { at: 18 },
+    Stop { at: 30, align: :right },
+  ])
 }
 
 test "a piece whose stop is covered takes the next one" {
@@ -14,12 +19,8 @@ test "a piece whose stop is covered takes the next one" {
 }
 
 test "a piece that takes a later stop has that stop's alignment and leader" {
-  stops = [
-    Stop { at: 10 },
-    Stop { at: 30, align: :right, has_leader: true },
-    Stop { at: 40, align: :right },
-  ]
-  ruler = Ruler.new(width: 40, stops, number_zone: 4, gap: 1, grid: monospace.spaced_dots, hang: 2)
+  stops = [Stop { at: 10 }, dotted_right(30), Stop { at: 40, align: :right }]
+  ruler = by_hand(width: 40, zone: 4, stops)
   entries = ["Air\tBach\t\t5", "Scheherazade\tStrings\t\t45"]
   expect picture(ruler, entries) == """
     Air       Bach                         5
@@ -53,24 +54,28 @@ test "text doesn't move to a stop in the zone, or to one where it would reach in
     """
 }
 
+fn every_fourteenth() -> Ruler {
+  by_hand(width: 60, zone: 6, [Stop { at: 14 }, Stop { at: 28 }, Stop { at: 42 }, dotted_right(60)])
+}
+
 test "a piece doesn't take the next one's stop if that one can't follow on the same line" {
-  expect picture(columns(60, [14, 28, 42]), ["Kindertotenlieder\tMahler\tStrings and harp\t\t5"])
-    == """
-      Kindertotenlieder
-                    Mahler        Strings and harp  . . . . . .  5
-      """
+  expect picture(every_fourteenth(), ["Kindertotenlieder\tMahler\tStrings and harp\t\t5"]) == """
+    Kindertotenlieder
+                  Mahler        Strings and harp  . . . . . .  5
+    """
 }
 
 test "with no later stop on offer, wrapping ties with a new line, and wins" {
   text = "Brandenburg Concerto\tBach\tAcademy of Ancient Music\t\t5"
-  expect picture(columns(60, [14, 28, 42]), [text]) == """
+  expect picture(every_fourteenth(), [text]) == """
     Brandenburg
       Concerto    Bach          Academy of Ancient Music  . .  5
     """
 }
 
 test "displaced pieces all move on, or none does" {
-  expect picture(columns(70, [14, 26, 38, 52]), [
+  stops = [14, 26, 38, 52].map(at => Stop { at }) + [dotted_right(70)]
+  expect picture(by_hand(width: 70, zone: 6, stops), [
     "Kindertotenlieder\tMahler\tVoice\tStrings\t\t5",
     "Kindertotenlieder\tMahler\tVoice\tStrings and harp\t\t5",
   ]) == """
@@ -81,7 +86,8 @@ test "displaced pieces all move on, or none does" {
 }
 
 test "the piece that's displaced is the next one that has words" {
-  expect picture(columns(36, [4, 8, 12, 16]), [
+  stops = [4, 8, 12, 16].map(at => Stop { at }) + [dotted_right(36)]
+  expect picture(by_hand(width: 36, zone: 6, stops), [
     "12345678\ta\t\tb",
     "12345678\ta\t\t{"b".repeat(15)}",
   ]) == """
@@ -107,7 +113,7 @@ test "no other later stop is tried for a piece whose move can't be made" {
     Stop { at: 14, align: :right },
     Stop { at: 15 },
   ]
-  expect picture(page_with(stops), ["12345678\tabcd\te"]) == """
+  expect picture(by_hand(width: 30, zone: 5, stops), ["12345678\tabcd\te"]) == """
     12345678
         abcd    e
     """
@@ -128,14 +134,18 @@ test "an indent that's past a piece's stop doesn't displace it" {
 // Each piece covers the next one's stop, and so starts a move that only fails at the last piece.
 // Work that grew with the cube of the stops would take this past a test's time limit.
 test "an entry of 2,000 pieces, none of which can move, is set" {
-  ruler = columns(16_010, List.filled_by(4000, n => 4 * n + 4))
+  stops = List.filled_by(4000, n => Stop { at: 4 * n + 4 }) + [dotted_right(16_010)]
+  ruler = by_hand(width: 16_010, zone: 6, stops)
   layout = ruler.set(monospace.entry("abcd\t".repeat(1999) + "x".repeat(8007)))
   expect layout.line_count() == 2000
   expect layout.spans.all(span => span.x == 4 * span.piece)
 }
 
 test "a price doesn't move to the next size's column" {
-  ruler = page_with([Stop { at: 12, align: :decimal }, Stop { at: 20, align: :decimal }])
+  ruler = by_hand(width: 30, zone: 5, [
+    Stop { at: 12, align: :decimal },
+    Stop { at: 20, align: :decimal },
+  ])
   expect picture(ruler, ["Latte\t3.00\t4.00", "Frappuccino\t3.50"]) == """
     Latte      3.00    4.00
     Frappuccino
@@ -143,17 +153,19 @@ test "a price doesn't move to the next size's column" {
     """
 }
 
-fn program() -> Ruler { page_with([Stop { at: 15 }, Stop { at: 30, align: :right }]) }
+fn two_text_columns() -> Ruler {
+  by_hand(width: 30, zone: 5, [Stop { at: 15 }, Stop { at: 30, align: :right }])
+}
 
 test "a piece wraps inside its column if pushing the next one would save no line" {
-  expect picture(program(), ["Sonata in B minor\tLiszt\t30"]) == """
+  expect picture(two_text_columns(), ["Sonata in B minor\tLiszt\t30"]) == """
     Sonata in B
       minor        Liszt        30
     """
 }
 
 test "a piece runs on and pushes the next one if that saves a line" {
-  expect picture(program(), [
+  expect picture(two_text_columns(), [
     "Three pretty old songs\tAnon\t9",
     "Four serious lullabies\tBrahms\t18",
   ]) == """
@@ -163,7 +175,7 @@ test "a piece runs on and pushes the next one if that saves a line" {
       lullabies    Brahms       18
     """
 
-  expect picture(program(), ["Symphonic country dances\tBax\t35"]) == """
+  expect picture(two_text_columns(), ["Symphonic country dances\tBax\t35"]) == """
     Symphonic country dances
                    Bax          35
     """
@@ -178,7 +190,7 @@ test "a piece runs on if the next one has a stop to spare, since that takes just
 }
 
 test "a title wraps early to clear a number that's wider than the zone" {
-  ruler = page_with([Stop { at: 30, align: :right, has_leader: true }])
+  ruler = by_hand(width: 30, zone: 5, [dotted_right(30)])
   expect picture(ruler, ["Notes on the second part\t1201-1240"]) == """
     Notes on the second
       part  . . . . . .  1201-1240
@@ -186,6 +198,6 @@ test "a title wraps early to clear a number that's wider than the zone" {
 }
 
 test "a word that's wider than its column pushes the next piece" {
-  layout = program().set(monospace.entry("Kindertotenlieder I\tMahler\t25"))
+  layout = two_text_columns().set(monospace.entry("Kindertotenlieder I\tMahler\t25"))
   expect layout.spans.map(span => (span.line, span.x)) == [(0, 0), (1, 15), (1, 28)]
 }

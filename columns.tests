@@ -1,13 +1,9 @@
 import ./monospace
-import ./pictures { keeping, picture }
+import ./pictures { by_hand, dotted_right, keeping, picture }
 
-const minutes = Stop { at: 40, align: :right, has_leader: true }
-
-fn by_hand(take stops: List<Stop>, number_zone: Length = 4) -> Ruler {
-  Ruler.new(width: 40, stops, number_zone, gap: 1, grid: monospace.spaced_dots, hang: 2)
+fn concert_program() -> Ruler {
+  by_hand(width: 40, zone: 4, [Stop { at: 16 }, Stop { at: 26 }, dotted_right(40)])
 }
-
-fn program() -> Ruler { by_hand([Stop { at: 16 }, Stop { at: 26 }, minutes]) }
 
 // Draws entries with the ruler's columns kept, and then lists each span that isn't aligned.
 fn kept(ruler: Ruler, texts: [Str]) -> Text {
@@ -23,24 +19,26 @@ fn kept(ruler: Ruler, texts: [Str]) -> Text {
 
 test "a ruler only keeps its columns if it's asked to" {
   text = "Pictures at an Exhibition\tM. Ito\t\t33"
-  expect picture(program(), [text]) == "Pictures at an Exhibition M. Ito  . . 33"
-  expect kept(program(), [text]) == """
+  expect picture(concert_program(), [text]) == "Pictures at an Exhibition M. Ito  . . 33"
+  expect kept(concert_program(), [text]) == """
     Pictures at an
       Exhibition    M. Ito  . . . . . . . 33
     """
 }
 
 test "text wraps as soon as it's less than the gap from the next piece" {
-  expect kept(program(), ["The Lark Rising\tStrings\t\t15", "Four Last Dances\tStrings\t\t24"])
-    == """
-      The Lark Rising Strings . . . . . . . 15
-      Four Last
-        Dances        Strings . . . . . . . 24
-      """
+  expect kept(concert_program(), [
+    "The Lark Rising\tStrings\t\t15",
+    "Four Last Dances\tStrings\t\t24",
+  ]) == """
+    The Lark Rising Strings . . . . . . . 15
+    Four Last
+      Dances        Strings . . . . . . . 24
+    """
 }
 
 test "text runs on through an empty column" {
-  expect kept(program(), [
+  expect kept(concert_program(), [
     "Pictures at an Exhibition\t\tM. Ito\t33",
     "Prelude to the Afternoon of a Faun\t\tFlute\t10",
   ]) == """
@@ -51,7 +49,7 @@ test "text runs on through an empty column" {
 }
 
 test "text wraps even if a new line for the next piece would save one" {
-  ruler = by_hand([Stop { at: 16, has_leader: true }, minutes])
+  ruler = by_hand(width: 40, zone: 4, [Stop { at: 16, has_leader: true }, dotted_right(40)])
   expect kept(ruler, ["Prelude to the Afternoon of a Faun\tFull orchestra\t10"]) == """
     Prelude to the
       Afternoon of
@@ -60,7 +58,8 @@ test "text wraps even if a new line for the next piece would save one" {
 }
 
 test "the next piece's place is where it starts once it has wrapped" {
-  ruler = by_hand([Stop { at: 20, align: :center }, Stop { at: 40, align: :right }], number_zone: 0)
+  ruler =
+    by_hand(width: 40, zone: 0, [Stop { at: 20, align: :center }, Stop { at: 40, align: :right }])
   expect kept(ruler, ["Act I of V\tA platform before the castle\tNear midnight"]) == """
     Act I of V     A platform
                    before the
@@ -69,7 +68,7 @@ test "the next piece's place is where it starts once it has wrapped" {
 }
 
 test "every line keeps to the column, even if the last one would be clear anyway" {
-  expect kept(program(), ["Variations on a Theme by Paganini, Op. 43\tPiano\t\t24"]) == """
+  expect kept(concert_program(), ["Variations on a Theme by Paganini, Op. 43\tPiano\t\t24"]) == """
     Variations on a
       Theme by
       Paganini, Op.
@@ -78,28 +77,31 @@ test "every line keeps to the column, even if the last one would be clear anyway
 }
 
 test "a word gives up its hanging indent if it then fits its column" {
-  expect kept(program(), ["Two Improvisations\tOrgan\t\t9", "Six Transformations\tHarp\t\t8"])
-    == """
-      Two
-       Improvisations Organ . . . . . . . .  9
-      Six
-      Transformations Harp  . . . . . . . .  8
-      shifted: Improvisations
-      shifted: Transformations
-      """
-}
-
-test "a word that's wider than its column sticks out, and the rest still wraps" {
-  expect kept(program(), ["Five Kindertotenlieder for voice and piano\tMahler\t\t25"]) == """
-    Five
-      Kindertotenlieder
-      for voice and
-      piano         Mahler  . . . . . . . 25
+  expect kept(concert_program(), [
+    "Two Improvisations\tOrgan\t\t9",
+    "Six Transformations\tHarp\t\t8",
+  ]) == """
+    Two
+     Improvisations Organ . . . . . . . .  9
+    Six
+    Transformations Harp  . . . . . . . .  8
+    shifted: Improvisations
+    shifted: Transformations
     """
 }
 
+test "a word that's wider than its column sticks out, and the rest still wraps" {
+  expect kept(concert_program(), ["Five Kindertotenlieder for voice and piano\tMahler\t\t25"])
+    == """
+      Five
+        Kindertotenlieder
+        for voice and
+        piano         Mahler  . . . . . . . 25
+      """
+}
+
 test "if such a word is last, the next piece goes to its own stop on a new line" {
-  expect kept(program(), [
+  expect kept(concert_program(), [
     "Kindertotenlieder\tMahler\t\t25",
     "Scheherazade\tRimsky-Korsakov\tStrings\t45",
   ]) == """
@@ -111,7 +113,7 @@ test "if such a word is last, the next piece goes to its own stop on a new line"
 }
 
 test "a word that sticks out still stays out of the zone" {
-  expect kept(program(), ["Air\tDas Rundfunkblasorchester\tLive\t5"]) == """
+  expect kept(concert_program(), ["Air\tDas Rundfunkblasorchester\tLive\t5"]) == """
     Air             Das
                    Rundfunkblasorchester
                               Live  . . .  5
@@ -120,7 +122,8 @@ test "a word that sticks out still stays out of the zone" {
 }
 
 test "near the zone, a word that's wider than its column moves left, but keeps its stop" {
-  ruler = by_hand([Stop { at: 16 }, Stop { at: 26 }, Stop { at: 40, align: :right }])
+  ruler =
+    by_hand(width: 40, zone: 4, [Stop { at: 16 }, Stop { at: 26 }, Stop { at: 40, align: :right }])
   text = "Air\t\tRundfunkblasorchester\t5"
   word = keeping(ruler).set(monospace.entry(text)).spans[1]
   expect (word.stop.at, word.x) == (26, 15)
@@ -132,7 +135,7 @@ test "near the zone, a word that's wider than its column moves left, but keeps i
 
 test "a word that has to enter the zone does so alone, whether or not the page can hold its piece" {
   word = "x".repeat(37)
-  expect kept(program(), ["a {word}\tAnon", "see {word} too\tAnon"]) == """
+  expect kept(concert_program(), ["a {word}\tAnon", "see {word} too\tAnon"]) == """
     a
     {word}
                     Anon
@@ -145,7 +148,7 @@ test "a word that has to enter the zone does so alone, whether or not the page c
 }
 
 test "shifted text only stays whole if it's clear of the next piece" {
-  ruler = by_hand([Stop { at: 6, align: :right }, Stop { at: 11 }])
+  ruler = by_hand(width: 40, zone: 4, [Stop { at: 6, align: :right }, Stop { at: 11 }])
   expect kept(ruler, ["\tAppendix A\tTables", "\tAppendix II\tTables"]) == """
     Appendix A Tables
     Appendix
@@ -156,7 +159,8 @@ test "shifted text only stays whole if it's clear of the next piece" {
 }
 
 test "a piece stays as it is if the next one starts before its stop" {
-  ruler = by_hand([Stop { at: 16 }, Stop { at: 36, align: :right }, minutes])
+  ruler =
+    by_hand(width: 40, zone: 4, [Stop { at: 16 }, Stop { at: 36, align: :right }, dotted_right(40)])
   expect kept(ruler, ["Air\tJ. S. Bach\tAcademy of Ancient Music\t5"]) == """
     Air             J. S. Bach
                 Academy of Ancient Music   5
@@ -164,7 +168,11 @@ test "a piece stays as it is if the next one starts before its stop" {
 }
 
 test "a number isn't wrapped for the piece after it" {
-  ruler = by_hand([Stop { at: 12, align: :decimal }, Stop { at: 18 }, Stop { at: 28 }])
+  ruler = by_hand(width: 40, zone: 4, [
+    Stop { at: 12, align: :decimal },
+    Stop { at: 18 },
+    Stop { at: 28 },
+  ])
   expect kept(ruler, ["Oysters\t3.50 a piece\tFresh"]) == """
     Oysters    3.50 a piece
                       Fresh

@@ -1,10 +1,12 @@
 import ./monospace
-import ./pictures { columns, page_with, picture }
+import ./pictures { by_hand, dotted_right, picture }
 
-fn contents() -> Ruler { page_with([Stop { at: 4 }, Stop { at: 30, align: :right }]) }
+fn contents() -> Ruler {
+  by_hand(width: 30, zone: 5, [Stop { at: 4 }, Stop { at: 30, align: :right }])
+}
 
 test "each piece goes to its own stop" {
-  ruler = page_with([
+  ruler = by_hand(width: 30, zone: 5, [
     Stop { at: 4 },
     Stop { at: 12, align: :center },
     Stop { at: 21, align: :right },
@@ -66,7 +68,7 @@ fn shifted_in(ruler: Ruler, text: Str, indent: Length = 0) -> List<(Int, Text)> 
 }
 
 test "text wraps clear of the zone after a long first word" {
-  ruler = columns(40, [12])
+  ruler = by_hand(width: 40, zone: 6, [Stop { at: 12 }, dotted_right(40)])
   text = "Session 4\tDonaudampfschifffahrten im Jahr 1912\t7"
   expect shifted_in(ruler, text) == [(11, "Donaudampfschifffahrten")]
   expect picture(ruler, [text]) == """
@@ -76,7 +78,7 @@ test "text wraps clear of the zone after a long first word" {
 }
 
 test "a long first word is shifted out of the zone, even if it's the only one" {
-  ruler = columns(60, [22, 42])
+  ruler = by_hand(width: 60, zone: 6, [Stop { at: 22 }, Stop { at: 42 }, dotted_right(60)])
   entries = ["Air\tBach\tKammerorchester Basel\t5", "Air\tBach\tKammerorchester\t5"]
   for text in entries { expect shifted_in(ruler, text) == [(39, "Kammerorchester")] }
   expect picture(ruler, entries) == """
@@ -87,7 +89,7 @@ test "a long first word is shifted out of the zone, even if it's the only one" {
 }
 
 test "an entry's first piece gives up its indent to stay out of the zone" {
-  ruler = columns(40, [])
+  ruler = by_hand(width: 40, zone: 6, [dotted_right(40)])
   text = "Donaudampfschifffahrtslinien 12\t7"
   expect shifted_in(ruler, text, indent: 8) == [(6, "Donaudampfschifffahrtslinien")]
   expect monospace.lines(ruler, monospace.entry(text, indent: 8)).join("\n") == """
@@ -97,26 +99,27 @@ test "an entry's first piece gives up its indent to stay out of the zone" {
 }
 
 test "an indent on the zone's edge is for numbers" {
-  expect monospace.lines(columns(12, []), monospace.entry("1 200", indent: 6)) == ["      1 200"]
+  ruler = by_hand(width: 12, zone: 6, [dotted_right(12)])
+  expect monospace.lines(ruler, monospace.entry("1 200", indent: 6)) == ["      1 200"]
 }
 
 test "text that's shifted stays whole if it's clear of the zone" {
-  page = Stop { at: 30, align: :right, has_leader: true }
-  ruler = page_with([Stop { at: 6, align: :right }, Stop { at: 14 }, page])
+  stops = [Stop { at: 6, align: :right }, Stop { at: 14 }, dotted_right(30)]
+  ruler = by_hand(width: 30, zone: 5, stops)
   text = "\tAppendix A\tTables\t214"
   expect shifted_in(ruler, text) == [(0, "Appendix A")]
   expect picture(ruler, [text]) == "Appendix A    Tables  . .  214"
 }
 
 test "a word that's wider than all the room left of the zone is reported, even if it's alone" {
-  ruler = page_with([Stop { at: 30, align: :right, has_leader: true }])
+  ruler = by_hand(width: 30, zone: 5, [dotted_right(30)])
   text = "Input/output-and-buffering\t12"
   expect ruler.set(monospace.entry(text)).spans.map(span => span.fit) == [:too_wide, :aligned]
   expect picture(ruler, [text]) == "Input/output-and-buffering  12"
 }
 
 test "the rest of that word's piece wraps clear of the zone" {
-  ruler = page_with([Stop { at: 30, align: :right, has_leader: true }])
+  ruler = by_hand(width: 30, zone: 5, [dotted_right(30)])
   text = "Input/output-and-buffering 2\t12"
   expect picture(ruler, [text]) == """
     Input/output-and-buffering
@@ -127,7 +130,7 @@ test "the rest of that word's piece wraps clear of the zone" {
 }
 
 test "a Japanese title with no spaces is one word, so it doesn't wrap" {
-  ruler = page_with([Stop { at: 30, align: :right, has_leader: true }])
+  ruler = by_hand(width: 30, zone: 5, [dotted_right(30)])
   text = "日本語の組版における行の調整と約物\t12"
   expect ruler.set(monospace.entry(text)).spans.map(span => (span.width, span.fit))
     == [(34, Fit.too_wide), (2, Fit.aligned)]
@@ -150,8 +153,7 @@ test "a number that doesn't fit keeps its stop, and is reported though it's unde
 }
 
 test "prices line up on their points, and not on a curled apostrophe or an Arabic comma" {
-  stops = [Stop { at: 24, align: :decimal, has_leader: true }]
-  ruler = Ruler.new(width: 30, stops, number_zone: 12, gap: 1, grid: monospace.spaced_dots, hang: 2)
+  ruler = by_hand(width: 30, zone: 12, [Stop { at: 24, align: :decimal, has_leader: true }])
   entries = ["Desk\t1’200.50", "Sofa\t1‘200.50", "Rug\t1\u{60c}200.50"]
   expect picture(ruler, entries) == """
     Desk  . . . . . .  1’200.50
@@ -164,8 +166,7 @@ test "prices line up on their points, and not on a curled apostrophe or an Arabi
 }
 
 test "a point that's set by hand replaces the guess" {
-  stops = [Stop { at: 18, align: :decimal }]
-  ruler = Ruler.new(width: 26, stops, number_zone: 16, gap: 1, grid: monospace.spaced_dots, hang: 2)
+  ruler = by_hand(width: 26, zone: 16, [Stop { at: 18, align: :decimal }])
   var entry = monospace.entry("Bottle\t75cl 24.00")
   expect ruler.set(entry).spans.map(span => (span.x, span.fit))
     == [(0, Fit.aligned), (16, Fit.aligned)]

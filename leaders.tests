@@ -1,8 +1,8 @@
 import ./monospace
-import ./pictures { page_with, picture }
+import ./pictures { by_hand, dotted_right, picture }
 
 fn dotted_contents() -> Ruler {
-  page_with([Stop { at: 4 }, Stop { at: 30, align: :right, has_leader: true }])
+  by_hand(width: 30, zone: 5, [Stop { at: 4 }, dotted_right(30)])
 }
 
 test "dots line up whatever the text on either side" {
@@ -52,16 +52,15 @@ test "after a shifted word, dots still start where its piece would have wrapped 
 }
 
 test "after a centered piece, dots on a new line start under it" {
-  page = Stop { at: 30, align: :right, has_leader: true }
-  expect picture(page_with([Stop { at: 16, align: :center }, page]), ["\tIntermission\t1201-1240"])
-    == """
-                Intermission
-                . . . . .  1201-1240
-      """
+  ruler = by_hand(width: 30, zone: 5, [Stop { at: 16, align: :center }, dotted_right(30)])
+  expect picture(ruler, ["\tIntermission\t1201-1240"]) == """
+              Intermission
+              . . . . .  1201-1240
+    """
 }
 
 test "a leader runs to the first line of a piece that wraps" {
-  ruler = page_with([Stop { at: 12, has_leader: true }])
+  ruler = by_hand(width: 30, zone: 5, [Stop { at: 12, has_leader: true }])
   expect picture(ruler, ["Host\tThe Mayor of Casterbridge"]) == """
     Host  . . . The Mayor of
                  Casterbridge
@@ -75,8 +74,7 @@ test "no dots lead to nothing, and they may start at the indent" {
 }
 
 test "dots lead to a word of no width, which makes a blank to fill in" {
-  stops = [Stop { at: 30, align: :right, has_leader: true }]
-  ruler = Ruler.new(width: 30, stops, number_zone: 0, gap: 1, grid: monospace.spaced_dots, hang: 2)
+  ruler = by_hand(width: 30, zone: 0, [dotted_right(30)])
   label = Piece { words: [Word { width: 4 }] }
   blank = ruler.set(Entry { pieces: [label, Piece { words: [Word { width: 0 }] }] })
   expect blank.spans.map(span => (span.x, span.fit)) == [(0, Fit.aligned), (30, Fit.aligned)]

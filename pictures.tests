@@ -3,16 +3,13 @@
 import ./monospace
 import ./tabstops { Length, Ruler, Stop }
 
-// The page is 30 cells wide, and its zone begins at 25.
-pub fn page_with(take stops: List<Stop>) -> Ruler {
-  Ruler.new(width: 30, stops, number_zone: 5, gap: 1, grid: monospace.spaced_dots, hang: 2)
+// A terminal's ruler, with a gap of 1, a hang of 2 and a dot in every other cell.
+pub fn by_hand(width: Length, zone: Length, take stops: List<Stop>) -> Ruler {
+  Ruler.new(width, stops, number_zone: zone, gap: 1, grid: monospace.spaced_dots, hang: 2)
 }
 
-// These left stops are followed by a right one on the margin, with a leader and a zone of 6.
-pub fn columns(width: Length, left_stops: [Length]) -> Ruler {
-  stops = left_stops.map(at => Stop { at }) + [Stop { at: width, align: :right, has_leader: true }]
-  Ruler.new(width, stops, number_zone: 6, gap: 1, grid: monospace.spaced_dots, hang: 2)
-}
+// The usual stop for a page number.
+pub fn dotted_right(at: Length) -> Stop { Stop { at, align: :right, has_leader: true } }
 
 // The same ruler, but asked to keep its columns.
 pub fn keeping(ruler: Ruler) -> Ruler {
