@@ -2,32 +2,21 @@ import ./monospace
 import ./pictures { by_hand, dotted_right, keeping, picture }
 
 fn concert_program() -> Ruler {
-  by_hand(width: 40, zone: 4, [Stop { at: 16 }, Stop { at: 26 }, dotted_right(40)])
-}
-
-// Draws entries with the ruler's columns kept, and then lists each span that isn't aligned.
-fn kept(ruler: Ruler, texts: [Str]) -> Text {
-  var drawn = picture(keeping(ruler), texts)
-  for entry in texts.map(text => monospace.entry(text)) {
-    for span in keeping(ruler).set(entry).spans {
-      if span.fit is not :aligned { drawn.add("\n{span.fit.name}: {entry.text_of(span)}") }
-    }
-  }
-
-  drawn
+  keeping(by_hand(width: 40, zone: 4, [Stop { at: 16 }, Stop { at: 26 }, dotted_right(40)]))
 }
 
 test "a ruler only keeps its columns if it's asked to" {
   text = "Pictures at an Exhibition\tM. Ito\t\t33"
-  expect picture(concert_program(), [text]) == "Pictures at an Exhibition M. Ito  . . 33"
-  expect kept(concert_program(), [text]) == """
+  not_asked = by_hand(width: 40, zone: 4, concert_program().stops)
+  expect picture(not_asked, [text]) == "Pictures at an Exhibition M. Ito  . . 33"
+  expect picture(concert_program(), [text]) == """
     Pictures at an
       Exhibition    M. Ito  . . . . . . . 33
     """
 }
 
 test "text wraps as soon as it's less than the gap from the next piece" {
-  expect kept(concert_program(), [
+  expect picture(concert_program(), [
     "The Lark Rising\tStrings\t\t15",
     "Four Last Dances\tStrings\t\t24",
   ]) == """
@@ -38,7 +27,7 @@ test "text wraps as soon as it's less than the gap from the next piece" {
 }
 
 test "text runs on through an empty column" {
-  expect kept(concert_program(), [
+  expect picture(concert_program(), [
     "Pictures at an Exhibition\t\tM. Ito\t33",
     "Prelude to the Afternoon of a Faun\t\tFlute\t10",
   ]) == """
@@ -50,7 +39,7 @@ test "text runs on through an empty column" {
 
 test "text wraps even if a new line for the next piece would save one" {
   ruler = by_hand(width: 40, zone: 4, [Stop { at: 16, has_leader: true }, dotted_right(40)])
-  expect kept(ruler, ["Prelude to the Afternoon of a Faun\tFull orchestra\t10"]) == """
+  expect picture(keeping(ruler), ["Prelude to the Afternoon of a Faun\tFull orchestra\t10"]) == """
     Prelude to the
       Afternoon of
       a Faun  . . . Full orchestra  . . . 10
@@ -60,7 +49,7 @@ test "text wraps even if a new line for the next piece would save one" {
 test "the next piece's place is where it starts once it has wrapped" {
   ruler =
     by_hand(width: 40, zone: 0, [Stop { at: 20, align: :center }, Stop { at: 40, align: :right }])
-  expect kept(ruler, ["Act I of V\tA platform before the castle\tNear midnight"]) == """
+  expect picture(keeping(ruler), ["Act I of V\tA platform before the castle\tNear midnight"]) == """
     Act I of V     A platform
                    before the
                      castle    Near midnight
@@ -68,16 +57,17 @@ test "the next piece's place is where it starts once it has wrapped" {
 }
 
 test "every line keeps to the column, even if the last one would be clear anyway" {
-  expect kept(concert_program(), ["Variations on a Theme by Paganini, Op. 43\tPiano\t\t24"]) == """
-    Variations on a
-      Theme by
-      Paganini, Op.
-      43            Piano . . . . . . . . 24
-    """
+  expect picture(concert_program(), ["Variations on a Theme by Paganini, Op. 43\tPiano\t\t24"])
+    == """
+      Variations on a
+        Theme by
+        Paganini, Op.
+        43            Piano . . . . . . . . 24
+      """
 }
 
 test "a word gives up its hanging indent if it then fits its column" {
-  expect kept(concert_program(), [
+  expect picture(concert_program(), [
     "Two Improvisations\tOrgan\t\t9",
     "Six Transformations\tHarp\t\t8",
   ]) == """
@@ -85,13 +75,13 @@ test "a word gives up its hanging indent if it then fits its column" {
      Improvisations Organ . . . . . . . .  9
     Six
     Transformations Harp  . . . . . . . .  8
-    shifted: Improvisations
-    shifted: Transformations
+    shifted at 1: Improvisations
+    shifted at 0: Transformations
     """
 }
 
 test "a word that's wider than its column sticks out, and the rest still wraps" {
-  expect kept(concert_program(), ["Five Kindertotenlieder for voice and piano\tMahler\t\t25"])
+  expect picture(concert_program(), ["Five Kindertotenlieder for voice and piano\tMahler\t\t25"])
     == """
       Five
         Kindertotenlieder
@@ -101,7 +91,7 @@ test "a word that's wider than its column sticks out, and the rest still wraps" 
 }
 
 test "if such a word is last, the next piece goes to its own stop on a new line" {
-  expect kept(concert_program(), [
+  expect picture(concert_program(), [
     "Kindertotenlieder\tMahler\t\t25",
     "Scheherazade\tRimsky-Korsakov\tStrings\t45",
   ]) == """
@@ -113,11 +103,11 @@ test "if such a word is last, the next piece goes to its own stop on a new line"
 }
 
 test "a word that sticks out still stays out of the zone" {
-  expect kept(concert_program(), ["Air\tDas Rundfunkblasorchester\tLive\t5"]) == """
+  expect picture(concert_program(), ["Air\tDas Rundfunkblasorchester\tLive\t5"]) == """
     Air             Das
                    Rundfunkblasorchester
                               Live  . . .  5
-    shifted: Rundfunkblasorchester
+    shifted at 15: Rundfunkblasorchester
     """
 }
 
@@ -125,43 +115,42 @@ test "near the zone, a word that's wider than its column moves left, but keeps i
   ruler =
     by_hand(width: 40, zone: 4, [Stop { at: 16 }, Stop { at: 26 }, Stop { at: 40, align: :right }])
   text = "Air\t\tRundfunkblasorchester\t5"
-  word = keeping(ruler).set(monospace.entry(text)).spans[1]
-  expect (word.stop.at, word.x) == (26, 15)
-  expect kept(ruler, [text]) == """
+  expect keeping(ruler).set(monospace.entry(text)).spans[1].stop.at == 26
+  expect picture(keeping(ruler), [text]) == """
     Air            Rundfunkblasorchester   5
-    shifted: Rundfunkblasorchester
+    shifted at 15: Rundfunkblasorchester
     """
 }
 
 test "a word that has to enter the zone does so alone, whether or not the page can hold its piece" {
   word = "x".repeat(37)
-  expect kept(concert_program(), ["a {word}\tAnon", "see {word} too\tAnon"]) == """
+  expect picture(concert_program(), ["a {word}\tAnon", "see {word} too\tAnon"]) == """
     a
     {word}
                     Anon
     see
     {word}
       too           Anon
-    too_wide: {word}
-    too_wide: {word}
+    too_wide at 0: {word}
+    too_wide at 0: {word}
     """
 }
 
 test "shifted text only stays whole if it's clear of the next piece" {
   ruler = by_hand(width: 40, zone: 4, [Stop { at: 6, align: :right }, Stop { at: 11 }])
-  expect kept(ruler, ["\tAppendix A\tTables", "\tAppendix II\tTables"]) == """
+  expect picture(keeping(ruler), ["\tAppendix A\tTables", "\tAppendix II\tTables"]) == """
     Appendix A Tables
     Appendix
         II     Tables
-    shifted: Appendix A
-    shifted: Appendix
+    shifted at 0: Appendix A
+    shifted at 0: Appendix
     """
 }
 
 test "a piece stays as it is if the next one starts before its stop" {
   ruler =
     by_hand(width: 40, zone: 4, [Stop { at: 16 }, Stop { at: 36, align: :right }, dotted_right(40)])
-  expect kept(ruler, ["Air\tJ. S. Bach\tAcademy of Ancient Music\t5"]) == """
+  expect picture(keeping(ruler), ["Air\tJ. S. Bach\tAcademy of Ancient Music\t5"]) == """
     Air             J. S. Bach
                 Academy of Ancient Music   5
     """
@@ -173,7 +162,7 @@ test "a number isn't wrapped for the piece after it" {
     Stop { at: 18 },
     Stop { at: 28 },
   ])
-  expect kept(ruler, ["Oysters\t3.50 a piece\tFresh"]) == """
+  expect picture(keeping(ruler), ["Oysters\t3.50 a piece\tFresh"]) == """
     Oysters    3.50 a piece
                       Fresh
     """

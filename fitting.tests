@@ -1,5 +1,5 @@
 import ./monospace
-import ./pictures
+import ./pictures { entries_of, keeping, picture }
 
 const contents: List<Column> = [Column {}, Column { align: :right, has_leader: true }]
 
@@ -7,8 +7,6 @@ const prices: List<Column> = [
   Column { align: :decimal, has_leader: true },
   Column { align: :decimal },
 ]
-
-fn entries_of(lines: [Str]) -> List<Entry> { lines.map(line => monospace.entry(line)) }
 
 fn fit(entries: [Entry], width: Length, columns: [Column], numbers: Size) -> Fitted {
   Ruler.fit(entries, width, columns, numbers, gutter: 2, gap: 1, monospace.spaced_dots, hang: 2)
@@ -19,26 +17,17 @@ fn Fitted.summary(self) -> Text {
   "stops {@ruler.stops.map(stop => stop.at)}, zone {@ruler.number_zone}, cut {@cut_columns}"
 }
 
-fn Fitted.picture(self, entries: [Entry]) -> Text {
-  entries.flat_map(entry => monospace.lines(@ruler, entry)).join("\n")
-}
-
-fn Fitted.misfits(self, entries: [Entry]) -> List<Span> {
-  entries.flat_map(entry => @ruler.set(entry).spans).filter(span => span.fit is not :aligned)
-}
-
 test "a heading runs on, and a long title is cut" {
-  entries = [
-    monospace.entry("Part One: The Compositor's Tools\t\t1"),
-    monospace.entry("9\tThe stick\t4"),
-    monospace.entry("12.10\tQuads and spaces\t17", indent: 2),
-    monospace.entry("Appendix A\tTables of weights and measures\t214"),
+  list = [
+    "Part One: The Compositor's Tools\t\t1",
+    "9\tThe stick\t4",
+    "  12.10\tQuads and spaces\t17",
+    "Appendix A\tTables of weights and measures\t214",
   ]
 
-  fitted = fit(entries, width: 44, contents, numbers: 1)
+  fitted = fit(entries_of(list), width: 44, contents, numbers: 1)
   expect fitted.summary() == "stops [12, 44], zone 5, cut [1]"
-  expect fitted.misfits(entries).is_empty()
-  expect fitted.picture(entries) == """
+  expect picture(fitted.ruler, list) == """
     Part One: The Compositor's Tools  . . . .  1
     9           The stick . . . . . . . . . .  4
       12.10     Quads and spaces  . . . . . . 17
@@ -48,53 +37,50 @@ test "a heading runs on, and a long title is cut" {
 }
 
 test "columns of prices get what they need, or else the page is refused" {
-  entries = entries_of(["Tea\t2.50\t9", "Caviar\t1,250.00\t12,500.00", "Oysters\t\t3.50 each"])
-  fitted = fit(entries, width: 44, prices, numbers: 2)
+  list = ["Tea\t2.50\t9", "Caviar\t1,250.00\t12,500.00", "Oysters\t\t3.50 each"]
+  fitted = fit(entries_of(list), width: 44, prices, numbers: 2)
   expect fitted.summary() == "stops [25, 36], zone 26, cut []"
-  expect fitted.misfits(entries).is_empty()
-  expect fitted.picture(entries) == """
+  expect picture(fitted.ruler, list) == """
     Tea . . . . . . . . . . 2.50       9
     Caviar  . . . . . . 1,250.00  12,500.00
     Oysters                            3.50 each
     """
 
-  expect fit(entries, width: 26, prices, numbers: 2) fails :page_too_narrow(some(27))
-  expect fit(entries, width: 27, prices, numbers: 2).summary() == "stops [8, 19], zone 26, cut [0]"
+  expect fit(entries_of(list), width: 26, prices, numbers: 2) fails :page_too_narrow(some(27))
+  expect fit(entries_of(list), width: 27, prices, numbers: 2).summary()
+    == "stops [8, 19], zone 26, cut [0]"
 }
 
 test "spare room goes in front of a leader" {
-  entries = entries_of(["Hamlet\tJo Li", "Ophelia\tAnna Lindqvist"])
-  fitted = fit(entries, width: 40, [Column { has_leader: true }], numbers: 0)
+  list = ["Hamlet\tJo Li", "Ophelia\tAnna Lindqvist"]
+  fitted = fit(entries_of(list), width: 40, [Column { has_leader: true }], numbers: 0)
   expect fitted.summary() == "stops [26], zone 0, cut []"
-  expect fitted.misfits(entries).is_empty()
-  expect fitted.picture(entries) == """
+  expect picture(fitted.ruler, list) == """
     Hamlet  . . . . . . . . . Jo Li
     Ophelia . . . . . . . . . Anna Lindqvist
     """
 }
 
 test "with no leader, spare room widens the last text column" {
-  entries = entries_of(["Act I\tElsinore\tNight", "Act IV\tA plain\tDay"])
+  list = ["Act I\tElsinore\tNight", "Act IV\tA plain\tDay"]
   columns = [Column { align: :center }, Column { align: :right }]
-  fitted = fit(entries, width: 40, columns, numbers: 0)
+  fitted = fit(entries_of(list), width: 40, columns, numbers: 0)
   expect fitted.summary() == "stops [12, 40], zone 0, cut []"
-  expect fitted.misfits(entries).is_empty()
-  expect fitted.picture(entries) == """
+  expect picture(fitted.ruler, list) == """
     Act I   Elsinore                   Night
     Act IV   A plain                     Day
     """
 }
 
 test "two columns are cut to one width, and what's left over is spare" {
-  entries = entries_of([
+  list = [
     "19:30\tSongs of a Wayfarer, for ten players\tThe Northern Chamber Ensemble\t17",
     "20:15\tSyrinx\tA. Okafor\t3",
-  ])
+  ]
 
-  fitted = fit(entries, width: 60, [Column {}] + contents, numbers: 1)
+  fitted = fit(entries_of(list), width: 60, [Column {}] + contents, numbers: 1)
   expect fitted.summary() == "stops [7, 32, 60], zone 4, cut [1, 2]"
-  expect fitted.misfits(entries).is_empty()
-  expect fitted.picture(entries) == """
+  expect picture(fitted.ruler, list) == """
     19:30  Songs of a Wayfarer, for
              ten players            The Northern Chamber
                                       Ensemble  . . . . . . . 17
@@ -103,11 +89,10 @@ test "two columns are cut to one width, and what's left over is spare" {
 }
 
 test "a column keeps room for its longest word" {
-  entries = entries_of(["Air on the G string\tDas Rundfunkorchester\t5", "Bolero\tStrings\t15"])
-  fitted = fit(entries, width: 36, contents, numbers: 1)
+  list = ["Air on the G string\tDas Rundfunkorchester\t5", "Bolero\tStrings\t15"]
+  fitted = fit(entries_of(list), width: 36, contents, numbers: 1)
   expect fitted.summary() == "stops [13, 36], zone 4, cut [0, 1]"
-  expect fitted.misfits(entries).is_empty()
-  expect fitted.picture(entries) == """
+  expect picture(fitted.ruler, list) == """
     Air on the G
       string     Das
                    Rundfunkorchester   5
@@ -116,46 +101,41 @@ test "a column keeps room for its longest word" {
 }
 
 test "a word that the page has no room for doesn't crush the other columns" {
-  entries = entries_of(["Note 1\tSee example.org/tabs/and/leaders\t5", "Note 2\tIbid.\t15"])
-  fitted = fit(entries, width: 36, contents, numbers: 1)
+  list = ["Note 1\tSee example.org/tabs/and/leaders\t5", "Note 2\tIbid.\t15"]
+  fitted = fit(entries_of(list), width: 36, contents, numbers: 1)
   expect fitted.summary() == "stops [8, 36], zone 4, cut [1]"
-  expect fitted.misfits(entries).map(span => (span.from, span.x, span.fit)) == [(1, 4, Fit.shifted)]
-  expect fitted.picture(entries) == """
+  expect picture(fitted.ruler, list) == """
     Note 1  See
         example.org/tabs/and/leaders   5
     Note 2  Ibid. . . . . . . . . . . 15
+    shifted at 4: example.org/tabs/and/leaders
     """
 }
 
 test "one very long word takes away every column's floor" {
-  entries = entries_of([
-    "Kindertotenlieder\tGustav Mahler\tVoice",
-    "Note\tSee\texample.org/tabs/and/leaders",
-  ])
-
-  fitted = fit(entries, width: 40, [Column {}, Column {}], numbers: 0)
+  list = ["Kindertotenlieder\tGustav Mahler\tVoice", "Note\tSee\texample.org/tabs/and/leaders"]
+  fitted = fit(entries_of(list), width: 40, [Column {}, Column {}], numbers: 0)
   expect fitted.summary() == "stops [14, 28], zone 0, cut [0, 1, 2]"
-  expect fitted.misfits(entries).map(span => (span.piece, span.x, span.fit))
-    == [(2, 12, Fit.shifted)]
-  expect fitted.picture(entries) == """
+  expect picture(fitted.ruler, list) == """
     Kindertotenlieder
                   Gustav Mahler Voice
     Note          See
                 example.org/tabs/and/leaders
+    shifted at 12: example.org/tabs/and/leaders
     """
 }
 
 test "after a cut column, a piece stays in its own, though the next one is empty" {
-  entries = entries_of([
+  list = [
     "Songs of a Wayfarer\tMahler\t\t17",
     "Syrinx\tClaude Achille Debussy\tThe Northern Ensemble\t3",
-  ])
+  ]
 
-  fitted = fit(entries, width: 44, [Column {}] + contents, numbers: 1)
+  fitted = fit(entries_of(list), width: 44, [Column {}] + contents, numbers: 1)
   expect fitted.summary() == "stops [14, 28, 44], zone 4, cut [0, 1, 2]"
-  expect fitted.ruler.set(entries[0]).spans.map(span => span.stop.at) == [0, 0, 14, 44]
-  expect fitted.misfits(entries).is_empty()
-  expect fitted.picture(entries) == """
+  expect fitted.ruler.set(monospace.entry(list[0])).spans.map(span => span.stop.at)
+    == [0, 0, 14, 44]
+  expect picture(fitted.ruler, list) == """
     Songs of a
       Wayfarer    Mahler  . . . . . . . . . . 17
     Syrinx        Claude
@@ -166,16 +146,15 @@ test "after a cut column, a piece stays in its own, though the next one is empty
 }
 
 test "a heading runs on, while other text wraps in its column" {
-  entries = entries_of([
+  list = [
     "Second half: music from the New World",
     "Symphony No. 9 in E minor, Op. 95\tDvorak\tFull orchestra\t42",
     "Air\tBach, arr. August Wilhelmj\tStrings\t5",
-  ])
+  ]
 
-  fitted = fit(entries, width: 52, [Column {}] + contents, numbers: 1)
+  fitted = fit(entries_of(list), width: 52, [Column {}] + contents, numbers: 1)
   expect fitted.summary() == "stops [17, 34, 52], zone 4, cut [0, 1]"
-  expect fitted.misfits(entries).is_empty()
-  expect fitted.picture(entries) == """
+  expect picture(fitted.ruler, list) == """
     Second half: music from the New World
     Symphony No. 9
       in E minor,
@@ -187,18 +166,17 @@ test "a heading runs on, while other text wraps in its column" {
 }
 
 test "a cell is measured, though the optional column after it is empty" {
-  entries = entries_of([
+  list = [
     "The court of Denmark",
     "Hamlet\tJo Li",
     "Ophelia\tAnna Lindqvist",
     "Ghost\tAl\tAct I",
     "\twith the whole cast",
-  ])
+  ]
 
-  fitted = fit(entries, width: 60, [Column { has_leader: true }, Column {}], numbers: 0)
+  fitted = fit(entries_of(list), width: 60, [Column { has_leader: true }, Column {}], numbers: 0)
   expect fitted.summary() == "stops [39, 55], zone 0, cut []"
-  expect fitted.misfits(entries).is_empty()
-  expect fitted.picture(entries) == """
+  expect picture(fitted.ruler, list) == """
     The court of Denmark
     Hamlet  . . . . . . . . . . . . . . .  Jo Li
     Ophelia . . . . . . . . . . . . . . .  Anna Lindqvist
@@ -208,15 +186,11 @@ test "a cell is measured, though the optional column after it is empty" {
 }
 
 test "right-aligned text wraps in its column, and leaves the piece before it its room" {
-  entries = entries_of([
-    "Rosencrantz and Guildenstern\tMaria Fernandez and Christopher Lee",
-    "Hamlet\tJo Li",
-  ])
-
-  fitted = fit(entries, width: 44, [Column { align: :right, has_leader: true }], numbers: 0)
+  list = ["Rosencrantz and Guildenstern\tMaria Fernandez and Christopher Lee", "Hamlet\tJo Li"]
+  fitted =
+    fit(entries_of(list), width: 44, [Column { align: :right, has_leader: true }], numbers: 0)
   expect fitted.summary() == "stops [44], zone 0, cut [0, 1]"
-  expect fitted.misfits(entries).is_empty()
-  expect fitted.picture(entries) == """
+  expect picture(fitted.ruler, list) == """
     Rosencrantz and
       Guildenstern  . . . .  Maria Fernandez and
                                  Christopher Lee
@@ -225,16 +199,11 @@ test "right-aligned text wraps in its column, and leaves the piece before it its
 }
 
 test "it wraps there even if the column before it is empty" {
-  entries = entries_of([
-    "Syrinx\t\tThe Northern Chamber Ensemble\t3",
-    "Songs of a Wayfarer\tMahler\tStrings\t17",
-  ])
-
+  list = ["Syrinx\t\tThe Northern Chamber Ensemble\t3", "Songs of a Wayfarer\tMahler\tStrings\t17"]
   right = Column { align: :right }
-  fitted = fit(entries, width: 44, [Column {}, right, right], numbers: 1)
+  fitted = fit(entries_of(list), width: 44, [Column {}, right, right], numbers: 1)
   expect fitted.summary() == "stops [17, 40, 44], zone 4, cut [0, 2]"
-  expect fitted.misfits(entries).is_empty()
-  expect fitted.picture(entries) == """
+  expect picture(fitted.ruler, list) == """
     Syrinx                      The Northern
                                      Chamber
                                     Ensemble   3
@@ -244,16 +213,15 @@ test "it wraps there even if the column before it is empty" {
 }
 
 test "centered text wraps in its column" {
-  entries = entries_of([
+  list = [
     "Pictures at an Exhibition\tModest Mussorgsky, orchestrated by Maurice Ravel\t\t33",
     "Air\tBach\tThe Northern Ensemble\t5",
-  ])
+  ]
 
   columns = [Column { align: :center }, Column {}, Column { align: :right }]
-  fitted = fit(entries, width: 50, columns, numbers: 1)
+  fitted = fit(entries_of(list), width: 50, columns, numbers: 1)
   expect fitted.summary() == "stops [23, 32, 50], zone 4, cut [0, 1, 2]"
-  expect fitted.misfits(entries).is_empty()
-  expect fitted.picture(entries) == """
+  expect picture(fitted.ruler, list) == """
     Pictures at an
       Exhibition        Modest
                       Mussorgsky,
@@ -265,24 +233,23 @@ test "centered text wraps in its column" {
 }
 
 test "a word that's wider than its column stays at its stop, and takes no other word with it" {
-  entries = entries_of(["Note 1\tSee example.org/tabs/and/leaders"])
-  fitted = fit(entries, width: 32, [Column { align: :right }], numbers: 0)
+  list = ["Note 1\tSee example.org/tabs/and/leaders"]
+  fitted = fit(entries_of(list), width: 32, [Column { align: :right }], numbers: 0)
   expect fitted.summary() == "stops [32], zone 0, cut [1]"
-  expect fitted.misfits(entries).is_empty()
-  expect fitted.picture(entries) == """
+  expect picture(fitted.ruler, list) == """
     Note 1                       See
         example.org/tabs/and/leaders
     """
 }
 
 test "shifted text doesn't stay whole if it would start left of its column" {
-  entries = entries_of(["[1]\texample.org/tabs/and/leaders p.4"])
-  fitted = fit(entries, width: 32, [Column {}], numbers: 0)
+  list = ["[1]\texample.org/tabs/and/leaders p.4"]
+  fitted = fit(entries_of(list), width: 32, [Column {}], numbers: 0)
   expect fitted.summary() == "stops [5], zone 0, cut [1]"
-  expect fitted.misfits(entries).map(span => (span.to, span.x, span.fit)) == [(1, 4, Fit.shifted)]
-  expect fitted.picture(entries) == """
+  expect picture(fitted.ruler, list) == """
     [1] example.org/tabs/and/leaders
            p.4
+    shifted at 4: example.org/tabs/and/leaders
     """
 }
 
@@ -290,11 +257,11 @@ test "a ruler that's made by hand has no edges, even with a fitted one's stops" 
   text = "Lord Polonius\tplayed on Mondays by Jo Li Wong"
   fitted = fit(entries_of([text]), width: 36, [Column { align: :right }], numbers: 0)
   expect fitted.summary() == "stops [36], zone 0, cut [1]"
-  expect pictures.picture(fitted.ruler, [text]) == """
+  expect picture(fitted.ruler, [text]) == """
     Lord Polonius   played on Mondays by
                               Jo Li Wong
     """
-  expect pictures.picture(pictures.keeping(fitted.ruler), [text]) == """
+  expect picture(keeping(fitted.ruler), [text]) == """
     Lord
       Polonius
          played on Mondays by Jo Li Wong
@@ -302,13 +269,13 @@ test "a ruler that's made by hand has no edges, even with a fitted one's stops" 
 }
 
 test "spare room is part of a column that it widens, but not of one that it's in front of" {
-  list = entries_of(["Hamlet\tJo Li"])
-  other = entries_of(["Ghost\tAl Day"])
-  widened = fit(list, width: 20, [Column { align: :right }], numbers: 0)
-  expect widened.picture(other) == "Ghost         Al Day"
+  entries = entries_of(["Hamlet\tJo Li"])
+  other = ["Ghost\tAl Day"]
+  widened = fit(entries, width: 20, [Column { align: :right }], numbers: 0)
+  expect picture(widened.ruler, other) == "Ghost         Al Day"
 
-  with_leader = fit(list, width: 20, [Column { align: :right, has_leader: true }], numbers: 0)
-  expect with_leader.picture(other) == """
+  with_leader = fit(entries, width: 20, [Column { align: :right, has_leader: true }], numbers: 0)
+  expect picture(with_leader.ruler, other) == """
     Ghost . . . . . . Al
                      Day
     """
@@ -316,40 +283,34 @@ test "spare room is part of a column that it widens, but not of one that it's in
 
 test "a number that wasn't in the list stays whole, though it starts left of its column" {
   fitted = fit(entries_of(["1\tTools\t4"]), width: 20, contents, numbers: 1)
-  expect fitted.picture(entries_of(["2\tType\t9, 12"])) == "2  Type . . .  9, 12"
+  expect picture(fitted.ruler, ["2\tType\t9, 12"]) == "2  Type . . .  9, 12"
 }
 
 test "one long word doesn't take the rest of its title among the prices" {
-  entries = entries_of([
+  list = [
     "Wine\tGlass\tBottle",
     "House red\t6.50\t24.00",
     "Rioja\t\t48.00 magnum",
     "Gewürztraminer 2019\t\t38.00",
-  ])
+  ]
 
-  fitted = fit(entries, width: 40, [prices[0], prices[0]], numbers: 2)
+  fitted = fit(entries_of(list), width: 40, [prices[0], prices[0]], numbers: 2)
   expect fitted.summary() == "stops [19, 30], zone 28, cut [0]"
-  expect fitted.picture(entries) == """
+  expect picture(fitted.ruler, list) == """
     Wine  . . . . Glass . . Bottle
     House red . . . . 6.50  . . 24.00
     Rioja . . . . . . . . . . . 48.00 magnum
     Gewürztraminer
       2019  . . . . . . . . . . 38.00
+    too_wide at 0: Gewürztraminer
     """
-  expect fitted.misfits(entries).map(span => (entries[3].text_of(span), span.fit))
-    == [("Gewürztraminer", Fit.too_wide)]
 }
 
 test "a title whose indent is on a fitted zone's edge stays whole, among the prices" {
-  entries = [
-    monospace.entry("Red\t6.50\t24.00"),
-    monospace.entry("Rioja 2019\t\t48.00 magnum", indent: 8),
-  ]
-
-  fitted = fit(entries, width: 28, [prices[0], prices[0]], numbers: 2)
+  list = ["Red\t6.50\t24.00", "        Rioja 2019\t\t48.00 magnum"]
+  fitted = fit(entries_of(list), width: 28, [prices[0], prices[0]], numbers: 2)
   expect fitted.summary() == "stops [11, 18], zone 20, cut [0]"
-  expect fitted.misfits(entries).is_empty()
-  expect fitted.picture(entries) == """
+  expect picture(fitted.ruler, list) == """
     Red . . . 6.50  24.00
             Rioja 2019
               . . . 48.00 magnum
@@ -363,7 +324,6 @@ test "a list is fitted and set in a font's own units" {
   grid = Grid { pitch: 800, dot_width: 600 }
   fitted = Ruler.fit(entries, 20_000, prices[..1], 1, gutter: 1200, gap: 300, grid, hang: 1200)
   expect fitted.summary() == "stops [18200], zone 4200, cut [0]"
-  expect fitted.misfits(entries).is_empty()
 
   short = fitted.ruler.set(entries[0])
   expect short.spans.map(span => (span.line, span.x)) == [(0, 0), (0, 17_600)]
@@ -373,19 +333,19 @@ test "a list is fitted and set in a font's own units" {
   expect long.spans.map(span => (span.line, span.x)) == [(0, 0), (1, 1200), (1, 17_000)]
   expect entries[1].text_of(long.spans[1]) == "bread"
   expect long.leaders == [Dots { line: 1, x: 4800, count: 15, pitch: 800 }]
+  expect (short.spans + long.spans).all(span => span.fit is :aligned)
 }
 
 test "no-break spaces around a cell don't count as text" {
-  entries = entries_of([
+  list = [
     "Part One: The Compositor's Tools\t\u{a0}\t1",
     "9\t\u{a0}The stick\t4\u{a0}",
     "10\tQuads\t\u{a0} \u{a0}",
-  ])
+  ]
 
-  fitted = fit(entries, width: 44, contents, numbers: 1)
+  fitted = fit(entries_of(list), width: 44, contents, numbers: 1)
   expect fitted.summary() == "stops [4, 44], zone 3, cut []"
-  expect fitted.misfits(entries).is_empty()
-  expect fitted.picture(entries) == """
+  expect picture(fitted.ruler, list) == """
     Part One: The Compositor's Tools  . . . .  1
     9   The stick . . . . . . . . . . . . . .  4
     10  Quads

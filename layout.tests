@@ -57,44 +57,40 @@ test "a word stays out of the zone, even if its number has room to spare or it c
     4 xxxxxxxxxxxxxxxxxxxxxxx  100
     5
      xxxxxxxxxxxxxxxxxxxxxxxx    9
+    shifted at 3: xxxxxxxxxxxxxxxxxxxxxx
+    shifted at 2: xxxxxxxxxxxxxxxxxxxxxxx
+    shifted at 1: xxxxxxxxxxxxxxxxxxxxxxxx
     """
-}
-
-// Returns the place and the text of each span that's reported as shifted.
-fn shifted_in(ruler: Ruler, text: Str, indent: Length = 0) -> List<(Int, Text)> {
-  entry = monospace.entry(text, indent)
-  shifted = ruler.set(entry).spans.filter(span => span.fit is :shifted)
-  shifted.map(span => (Int(span.x), entry.text_of(span)))
 }
 
 test "text wraps clear of the zone after a long first word" {
   ruler = by_hand(width: 40, zone: 6, [Stop { at: 12 }, dotted_right(40)])
   text = "Session 4\tDonaudampfschifffahrten im Jahr 1912\t7"
-  expect shifted_in(ruler, text) == [(11, "Donaudampfschifffahrten")]
   expect picture(ruler, [text]) == """
     Session 4  Donaudampfschifffahrten
                   im Jahr 1912  . . . . .  7
+    shifted at 11: Donaudampfschifffahrten
     """
 }
 
 test "a long first word is shifted out of the zone, even if it's the only one" {
   ruler = by_hand(width: 60, zone: 6, [Stop { at: 22 }, Stop { at: 42 }, dotted_right(60)])
   entries = ["Air\tBach\tKammerorchester Basel\t5", "Air\tBach\tKammerorchester\t5"]
-  for text in entries { expect shifted_in(ruler, text) == [(39, "Kammerorchester")] }
   expect picture(ruler, entries) == """
     Air                   Bach             Kammerorchester
                                                 Basel . . . .  5
     Air                   Bach             Kammerorchester     5
+    shifted at 39: Kammerorchester
+    shifted at 39: Kammerorchester
     """
 }
 
 test "an entry's first piece gives up its indent to stay out of the zone" {
   ruler = by_hand(width: 40, zone: 6, [dotted_right(40)])
-  text = "Donaudampfschifffahrtslinien 12\t7"
-  expect shifted_in(ruler, text, indent: 8) == [(6, "Donaudampfschifffahrtslinien")]
-  expect monospace.lines(ruler, monospace.entry(text, indent: 8)).join("\n") == """
+  expect picture(ruler, ["        Donaudampfschifffahrtslinien 12\t7"]) == """
           Donaudampfschifffahrtslinien
               12  . . . . . . . . . . . .  7
+    shifted at 6: Donaudampfschifffahrtslinien
     """
 }
 
@@ -106,37 +102,37 @@ test "an indent on the zone's edge is for numbers" {
 test "text that's shifted stays whole if it's clear of the zone" {
   stops = [Stop { at: 6, align: :right }, Stop { at: 14 }, dotted_right(30)]
   ruler = by_hand(width: 30, zone: 5, stops)
-  text = "\tAppendix A\tTables\t214"
-  expect shifted_in(ruler, text) == [(0, "Appendix A")]
-  expect picture(ruler, [text]) == "Appendix A    Tables  . .  214"
+  expect picture(ruler, ["\tAppendix A\tTables\t214"]) == """
+    Appendix A    Tables  . .  214
+    shifted at 0: Appendix A
+    """
 }
 
 test "a word that's wider than all the room left of the zone is reported, even if it's alone" {
   ruler = by_hand(width: 30, zone: 5, [dotted_right(30)])
-  text = "Input/output-and-buffering\t12"
-  expect ruler.set(monospace.entry(text)).spans.map(span => span.fit) == [:too_wide, :aligned]
-  expect picture(ruler, [text]) == "Input/output-and-buffering  12"
+  expect picture(ruler, ["Input/output-and-buffering\t12"]) == """
+    Input/output-and-buffering  12
+    too_wide at 0: Input/output-and-buffering
+    """
 }
 
 test "the rest of that word's piece wraps clear of the zone" {
   ruler = by_hand(width: 30, zone: 5, [dotted_right(30)])
-  text = "Input/output-and-buffering 2\t12"
-  expect picture(ruler, [text]) == """
+  expect picture(ruler, ["Input/output-and-buffering 2\t12"]) == """
     Input/output-and-buffering
       2 . . . . . . . . . . . . 12
+    too_wide at 0: Input/output-and-buffering
     """
-  expect ruler.set(monospace.entry(text)).spans.map(span => span.fit)
-    == [:too_wide, :aligned, :aligned]
 }
 
 test "a Japanese title with no spaces is one word, so it doesn't wrap" {
   ruler = by_hand(width: 30, zone: 5, [dotted_right(30)])
   text = "日本語の組版における行の調整と約物\t12"
-  expect ruler.set(monospace.entry(text)).spans.map(span => (span.width, span.fit))
-    == [(34, Fit.too_wide), (2, Fit.aligned)]
+  expect ruler.set(monospace.entry(text)).spans[0].width == 34
   expect picture(ruler, [text]) == """
     日本語の組版における行の調整と約物
       . . . . . . . . . . . . . 12
+    too_wide at 0: 日本語の組版における行の調整と約物
     """
 }
 
@@ -144,11 +140,11 @@ test "a number that doesn't fit keeps its stop, and is reported though it's unde
   stops = [Stop { at: 18, align: :decimal }, Stop { at: 27, align: :decimal }]
   ruler = Ruler.new(width: 30, stops, number_zone: 15, gap: 1, grid: monospace.spaced_dots)
   entries = ["House red\t6.50\t18.00", "Rioja\t\t24.00 magnum"]
-  expect entries.flat_map(text => shifted_in(ruler, text)) == [(18, "24.00 magnum")]
   expect ruler.set(monospace.entry(entries[1])).spans[1].stop.at == 27
   expect picture(ruler, entries) == """
     House red        6.50    18.00
     Rioja             24.00 magnum
+    shifted at 18: 24.00 magnum
     """
 }
 
@@ -160,9 +156,6 @@ test "prices line up on their points, and not on a curled apostrophe or an Arabi
     Sofa  . . . . . .  1‘200.50
     Rug . . . . . . .  1\u{60c}200.50
     """
-  for text in entries {
-    expect ruler.set(monospace.entry(text)).spans.all(span => span.fit is :aligned)
-  }
 }
 
 test "a point that's set by hand replaces the guess" {

@@ -32,6 +32,9 @@ test "only the line that has the number has dots" {
     4
     xxxxxxxxxxxxxxxxxxxxxxxxxxxxx
           . . . . . . . . . . .  9
+    shifted at 0: xxxxxxxxxxxxxxxxxxxxxxxxx
+    too_wide at 0: xxxxxxxxxxxxxxxxxxxxxxxxxx
+    too_wide at 0: xxxxxxxxxxxxxxxxxxxxxxxxxxxxx
     """
 }
 
@@ -48,6 +51,9 @@ test "after a shifted word, dots still start where its piece would have wrapped 
     3   y
     xxxxxxxxxxxxxxxxxxxxxxxxxxxxxxx
           . . . . . . . . . . .  9
+    too_wide at 0: {long}
+    too_wide at 0: {long}
+    too_wide at 0: {long}
     """
 }
 
@@ -64,6 +70,7 @@ test "a leader runs to the first line of a piece that wraps" {
   expect picture(ruler, ["Host\tThe Mayor of Casterbridge"]) == """
     Host  . . . The Mayor of
                  Casterbridge
+    shifted at 13: Casterbridge
     """
 }
 
