@@ -113,7 +113,7 @@ fn landing(ruler: Ruler, stops: [Stop], pieces: [Piece], n: Size, last: Size, fr
   other
 }
 
-fn model_spans(ruler: Ruler, entry: Entry) -> List<Span> {
+fn chosen_spans(ruler: Ruler, entry: Entry) -> List<Span> {
   stops = [Stop { at: entry.indent }] + ruler.stops
   pieces = entry.pieces
   used = List.filled_by(pieces.size, n => n).filter(n => pieces[n].words.size > 0)
@@ -142,6 +142,12 @@ fn model_spans(ruler: Ruler, entry: Entry) -> List<Span> {
   }
 
   spans
+}
+
+// The layout for a ruler that doesn't keep its columns.
+fn chosen_layout(ruler: Ruler, entry: Entry) -> Layout {
+  spans = chosen_spans(ruler, entry)
+  Layout { spans, leaders: plain_leaders(ruler, entry, spans) }
 }
 
 // Returns the words `from..to` as a line that ends by `end`, if their column has room for them.
@@ -202,12 +208,13 @@ fn kept_spans(ruler: Ruler, entry: Entry) -> List<Span> {
   spans
 }
 
+// The layout for a ruler that keeps its columns.
 pub fn kept_layout(ruler: Ruler, entry: Entry) -> Layout {
   spans = kept_spans(ruler, entry)
-  Layout { spans, leaders: model_leaders(ruler, entry, spans) }
+  Layout { spans, leaders: plain_leaders(ruler, entry, spans) }
 }
 
-fn model_leaders(ruler: Ruler, entry: Entry, spans: [Span]) -> List<Dots> {
+fn plain_leaders(ruler: Ruler, entry: Entry, spans: [Span]) -> List<Dots> {
   Grid { pitch, dot_width, min_dots } = ruler.grid
   var leaders = List<Dots>()
   for n, span in spans {
@@ -246,12 +253,11 @@ test "layouts match the plain version" {
     var entry = Entry { pieces: [], indent: rng.below(5) }
     for _ in 0..rng.below(ruler.stops.size + 2) { entry.pieces.push(random_piece(edit rng)) }
 
-    spans = model_spans(ruler, entry)
-    leaders = model_leaders(ruler, entry, spans)
-    expect ruler.set(entry) == Layout { spans, leaders }
+    layout = ruler.set(entry)
+    expect layout == chosen_layout(ruler, entry)
 
-    if not leaders.is_empty() { seen.add("dots") }
-    for span in spans {
+    if not layout.leaders.is_empty() { seen.add("dots") }
+    for span in layout.spans {
       seen.add(span.fit.name)
       if span.from > 0 { seen.add("wrapped") }
       if span.piece > 0 and span.stop != ruler.stops[span.piece - 1] { seen.add("next stop") }
@@ -270,9 +276,10 @@ test "layouts in crowded columns match the plain version" {
     var entry = Entry { pieces: [], indent: rng.below(4) }
     for _ in 0..=rng.below(ruler.stops.size + 1) { entry.pieces.push(short_piece(edit rng)) }
 
-    spans = model_spans(ruler, entry)
-    expect ruler.set(entry) == Layout { spans, leaders: model_leaders(ruler, entry, spans) }
+    layout = ruler.set(entry)
+    expect layout == chosen_layout(ruler, entry)
 
+    spans = layout.spans
     var displaced = 0
     for n in 1..spans.size {
       before = spans[n - 1]
@@ -348,8 +355,7 @@ test "every layout on a tiny page matches the plain version" {
       ruler = Ruler.new(width: 4, stops, number_zone, gap, grid, hang)
       for n in 0..125 {
         entry = Entry { pieces: [pieces[n / 25], pieces[n / 5 % 5], pieces[n % 5]] }
-        spans = model_spans(ruler, entry)
-        expect ruler.set(entry) == Layout { spans, leaders: model_leaders(ruler, entry, spans) }
+        expect ruler.set(entry) == chosen_layout(ruler, entry)
         expect keeping(ruler).set(entry) == kept_layout(ruler, entry)
       }
     }
