@@ -209,8 +209,10 @@ test "no character in a title can move its dots or its price" {
   }
 }
 
-test "nor can padding, even with a mark of direction in it" {
+test "a title's padding can't move its dots or its price, even with a mark of direction in it" {
   expect_harmless("\u{200e}\u{a0}Pea\u{a0}soup\u{a0}\u{200f}\u{a0}\r\n")
 }
 
-test "nor can any text" (title: Text) { expect_harmless(title.replace("\t", " ")) }
+test "no title can move its dots or its price" (title: Text) {
+  expect_harmless(title.replace("\t", " "))
+}

@@ -10,7 +10,7 @@ fn every_sixth() -> Ruler {
   ])
 }
 
-test "a piece whose stop is covered takes the next one" {
+test "a piece whose stop is covered takes the next stop" {
   expect picture(every_sixth(), ["12345\ta", "123456\ta", "123456789012\ta"]) == """
     12345 a
     123456      a
@@ -27,7 +27,7 @@ test "a piece that takes a later stop has that stop's alignment and leader" {
     """
 }
 
-test "later pieces move along too, but the number stays" {
+test "when a piece takes a later stop, the text after it moves along, but the number stays" {
   expect picture(every_sixth(), ["123456\ta\tb\t\t9", "123456\ta\t\tc\t9"]) == """
     123456      a     b          9
     123456      a     c          9

@@ -15,7 +15,7 @@ test "a ruler only keeps its columns if it's asked to" {
     """
 }
 
-test "text wraps as soon as it's less than the gap from the next piece" {
+test "with columns kept, text wraps as soon as it's less than the gap from the next piece" {
   expect picture(concert_program(), [
     "The Lark Rising\tStrings\t\t15",
     "Four Last Dances\tStrings\t\t24",
@@ -26,7 +26,7 @@ test "text wraps as soon as it's less than the gap from the next piece" {
     """
 }
 
-test "text runs on through an empty column" {
+test "with columns kept, text still runs on through an empty column" {
   expect picture(concert_program(), [
     "Pictures at an Exhibition\t\tM. Ito\t33",
     "Prelude to the Afternoon of a Faun\t\tFlute\t10",
@@ -37,7 +37,7 @@ test "text runs on through an empty column" {
     """
 }
 
-test "text wraps even if a new line for the next piece would save one" {
+test "with columns kept, text wraps even if pushing the next piece down would save a line" {
   ruler = by_hand(width: 40, zone: 4, [Stop { at: 16, has_leader: true }, dotted_right(40)])
   expect picture(keeping(ruler), ["Prelude to the Afternoon of a Faun\tFull orchestra\t10"]) == """
     Prelude to the
@@ -46,7 +46,7 @@ test "text wraps even if a new line for the next piece would save one" {
     """
 }
 
-test "the next piece's place is where it starts once it has wrapped" {
+test "with columns kept, text wraps before where the next piece starts once that has wrapped" {
   ruler =
     by_hand(width: 40, zone: 0, [Stop { at: 20, align: :center }, Stop { at: 40, align: :right }])
   expect picture(keeping(ruler), ["Act I of V\tA platform before the castle\tNear midnight"]) == """
@@ -56,7 +56,7 @@ test "the next piece's place is where it starts once it has wrapped" {
     """
 }
 
-test "every line keeps to the column, even if the last one would be clear anyway" {
+test "every line keeps to its column, even if the piece's last line would be clear anyway" {
   expect picture(concert_program(), ["Variations on a Theme by Paganini, Op. 43\tPiano\t\t24"])
     == """
       Variations on a
@@ -90,7 +90,7 @@ test "a word that's wider than its column sticks out, and the rest still wraps" 
       """
 }
 
-test "if such a word is last, the next piece goes to its own stop on a new line" {
+test "after a last word that's wider than its column, the next piece keeps its stop on a new line" {
   expect picture(concert_program(), [
     "Kindertotenlieder\tMahler\t\t25",
     "Scheherazade\tRimsky-Korsakov\tStrings\t45",
@@ -102,7 +102,7 @@ test "if such a word is last, the next piece goes to its own stop on a new line"
     """
 }
 
-test "a word that sticks out still stays out of the zone" {
+test "a word that sticks out of its column still stays out of the zone" {
   expect picture(concert_program(), ["Air\tDas Rundfunkblasorchester\tLive\t5"]) == """
     Air             Das
                    Rundfunkblasorchester
@@ -136,7 +136,7 @@ test "a word that has to enter the zone does so alone, whether or not the page c
     """
 }
 
-test "shifted text only stays whole if it's clear of the next piece" {
+test "with columns kept, shifted text only stays whole if it's clear of the next piece" {
   ruler = by_hand(width: 40, zone: 4, [Stop { at: 6, align: :right }, Stop { at: 11 }])
   expect picture(keeping(ruler), ["\tAppendix A\tTables", "\tAppendix II\tTables"]) == """
     Appendix A Tables
@@ -147,7 +147,7 @@ test "shifted text only stays whole if it's clear of the next piece" {
     """
 }
 
-test "a piece stays as it is if the next one starts before its stop" {
+test "with columns kept, a piece isn't wrapped for a next one that starts before its stop" {
   ruler =
     by_hand(width: 40, zone: 4, [Stop { at: 16 }, Stop { at: 36, align: :right }, dotted_right(40)])
   expect picture(keeping(ruler), ["Air\tJ. S. Bach\tAcademy of Ancient Music\t5"]) == """

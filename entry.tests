@@ -12,7 +12,7 @@ test "text is split into pieces at tabs, and into words at spaces" {
   expect entry.pieces[1].is_empty()
 }
 
-test "a space is measured as a space" {
+test "the room between words is the measured width of a space" {
   piece = Piece.of_text("No. 5.25", text => 10 * text.size - 7 * text.count(" "))
   expect piece.words.map(word => (word.space_before, word.width)) == [(3, 30), (3, 40)]
   expect piece.point == 43
@@ -36,7 +36,7 @@ test "a no-break space keeps two words together" {
   expect Piece.of_text("Op.\u{a0}27 No.\u{a0}2", ten_for_each_char).words.size == 2
 }
 
-test "inside a piece it's kept, even at the end of a word or as a word by itself" {
+test "a no-break space inside a piece is kept, even at the end of a word or as a word by itself" {
   expect Piece.of_text("a\u{a0} \u{a0} \u{a0}b", ten_for_each_char).words.map(word => word.text)
     == ["a\u{a0}", "\u{a0}", "\u{a0}b"]
 }

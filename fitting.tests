@@ -198,7 +198,7 @@ test "right-aligned text wraps in its column, and leaves the piece before it its
     """
 }
 
-test "it wraps there even if the column before it is empty" {
+test "right-aligned text wraps at its column's left edge, even if the column before is empty" {
   list = ["Syrinx\t\tThe Northern Chamber Ensemble\t3", "Songs of a Wayfarer\tMahler\tStrings\t17"]
   right = Column { align: :right }
   fitted = fit(entries_of(list), width: 44, [Column {}, right, right], numbers: 1)
@@ -365,7 +365,7 @@ test "words past the last column are refused, and empty pieces there aren't" {
   expect fit(later[..1], width: 44, contents, numbers: 1).cut_columns.is_empty()
 }
 
-test "settings that make no sense are refused" {
+test "fitting refuses settings that make no sense" {
   grid = monospace.spaced_dots
   expect Ruler.fit([], 44, contents, 1, gutter: 0, gap: 0, grid) fails :gutter_too_small
   expect Ruler.fit([], 44, contents, 1, gutter: 2, gap: 3, grid) fails :gutter_too_small
@@ -393,7 +393,7 @@ fn long_piece(width: Length, count: Size) -> Piece {
   Piece { words: List.filled(count, Word { width, space_before: longest }) }
 }
 
-test "text of any length is cut" {
+test "a column is cut to fit the page, however long its text is" {
   entry = Entry { pieces: [long_piece(longest, 20), long_piece(longest, 20)], indent: longest }
   fitted = fit([entry], longest, contents, numbers: 1)
   expect fitted.summary() == "stops [{longest / 2 - 1}, {longest}], zone 3, cut [0, 1]"

@@ -217,7 +217,7 @@ test "layouts with fitted rulers match the plain version, even for entries that 
   expect seen == Set.of(["left", "right", "center", "aligned", "shifted", "too_wide"])
 }
 
-test "numbers always line up, and so does all else if nothing was cut" {
+test "with a fitted ruler, numbers always line up, and so does all else if nothing was cut" {
   var rng = random.new(2), numbers_by_cut_text = 0, uncut_entries = 0
   for _ in 0..20_000 {
     job = random_job(edit rng)

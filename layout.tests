@@ -116,7 +116,7 @@ test "a word that's wider than all the room left of the zone is reported, even i
     """
 }
 
-test "the rest of that word's piece wraps clear of the zone" {
+test "after a word that's too wide, the rest of its piece wraps clear of the zone" {
   ruler = by_hand(width: 30, zone: 5, [dotted_right(30)])
   expect picture(ruler, ["Input/output-and-buffering 2\t12"]) == """
     Input/output-and-buffering

@@ -74,7 +74,7 @@ test "a leader runs to the first line of a piece that wraps" {
     """
 }
 
-test "no dots lead to nothing, and they may start at the indent" {
+test "no dots lead to an empty piece, and dots may start at the indent" {
   expect picture(dotted_contents(), ["Part One\t\t"]) == "Part One"
   expect dotted_contents().set(monospace.entry("\t\t9", indent: 21)).leaders
     == [Dots { line: 0, x: 22, count: 3, pitch: 2 }]

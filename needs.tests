@@ -31,7 +31,7 @@ test "a decimal column needs its widest part on each side of the point" {
   expect (need.before, need.width()) == (5, 13)
 }
 
-test "a piece with no point is all before it" {
+test "a piece with no point needs all of its room before a decimal stop" {
   need = needs_with([:decimal], text_count: 1, ["\tsold out", "\t3.50"])[1]
   expect (need.before, need.width()) == (8, 11)
 }
@@ -41,7 +41,7 @@ test "a point past its piece's end needs room up to the point" {
   expect (need.before, need.width()) == (5, 5)
 }
 
-test "a heading counts for nothing, even if it has a number" {
+test "a heading adds nothing to its column's need, even if its entry has a number" {
   needs =
     needs_with([:left, :left, :right], text_count: 3, ["Prologue\t\t\t12", "\tFinale", "IV\t\tx"])
   expect widths(needs) == [2, 1, 1, 2]
@@ -55,7 +55,7 @@ test "a piece is no heading if it isn't left-aligned, or is last, or has text af
   expect widths(needs_with([:left, :left], text_count: 3, ["Prologue\t\tx"])) == [8, 1, 1]
 }
 
-test "nor if it has text before it, so a note after a time is measured" {
+test "a piece is no heading if it has text before it, so a note after a time is measured" {
   expect widths(needs_with([:left, :left], text_count: 3, ["20:00\tInterval"])) == [5, 8, 1]
   expect widths(needs_with([:left, :left, :left], text_count: 4, ["IV\t\tFinale"])) == [2, 1, 6, 1]
 }

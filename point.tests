@@ -108,7 +108,7 @@ test "a period that ends a word isn't a decimal point" {
   expect before_point("n.a.", '.') is none
 }
 
-test "nor is one that ends a currency's abbreviation" {
+test "a period that ends a currency's abbreviation isn't a decimal point" {
   currency = each("रु.", "ரூ.", "S/.", "B/.")
   expect before_point("{currency}12.50", '.') == "{currency}12"
   expect before_point("{currency}12", '.') == "{currency}12"

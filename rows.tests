@@ -27,7 +27,7 @@ test "right-aligned and centered lines wrap without a hanging indent" {
   expect rows_at(3, :center, "aaa bbb cc") == [(0, "aaa bbb", :aligned), (2, "cc", :aligned)]
 }
 
-test "a number stays whole" {
+test "a number stays whole, even if it enters the zone or has to be shifted" {
   expect rows_at(20, :right, "12, 14, 100-102") == [(5, "12, 14, 100-102", :aligned)]
   expect rows_at(12, :decimal, "1.50 a kilo") == [(9, "1.50 a kilo", :shifted)]
 }
@@ -63,7 +63,7 @@ test "text whose first word doesn't fit at its stop wraps, and that word has a l
   expect rows_at(4, :left, "x".repeat(16)) == [(0, "x".repeat(16), :shifted)]
 }
 
-test "such text stays whole if it then ends by the zone's edge" {
+test "text whose first word doesn't fit at its stop stays whole if, shifted, it ends by the zone" {
   align = each(Align.right, Align.center)
   expect rows_at(2, align, "aaaaaaaa bbbbb c") == [(0, "aaaaaaaa bbbbb c", :shifted)]
   expect rows_at(2, align, "aaaaaaaa bbbbbb c")[0] == (0, "aaaaaaaa", :shifted)
@@ -76,7 +76,7 @@ test "a word that can't keep out of the zone leaves its piece, even if the page 
   expect rows_at(16, :right, "{long} a") == [(0, long, :too_wide), (15, "a", :aligned)]
 }
 
-test "a number with such a word still stays whole" {
+test "a number stays whole, even with a word that's wider than the room left of the zone" {
   number = "{"1".repeat(17)} a"
   expect rows_at(20, :right, number) == [(1, number, :aligned)]
   expect rows_at(17, :right, number) == [(0, number, :shifted)]

@@ -22,7 +22,7 @@ test "a ruler that makes no sense is refused" {
   expect ruler_with([], dot_width: each(0, 3)) fails :bad_dot_width
 }
 
-test "each refusal says what's wrong" {
+test "each refusal of a ruler says what's wrong" {
   expect "{RulerError.zone_wider_than_page}" == "the number zone is wider than the page"
   expect "{RulerError.bad_dot_width}" == "a dot's width has to be between 1 and the grid's pitch"
   expect "{RulerError.stop_past_margin(1)}" == "stop 1 is past the right margin"

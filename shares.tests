@@ -18,7 +18,7 @@ test "no column is cut below its floor" {
   expect shares([(19, 8), (21, 19)], room: 27) == [8, 19]
 }
 
-test "if the floors don't fit together, all of them are taken as 1" {
+test "if the columns' floors don't fit together, all of them are taken as 1" {
   expect shares([(19, 8), (21, 19)], room: 26) == [13, 13]
   expect shares([(19, 8), (21, 19)], room: 2) == [1, 1]
 }
