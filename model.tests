@@ -1,4 +1,4 @@
-// A slow, plain version of README.md's rules, which tries every position and every length of line.
+// A slow, plain version of the rules for setting, which tries every position and length of line.
 // The proofs say that a layout is safe, and this says that it's the one that was promised.
 
 import random

@@ -89,7 +89,7 @@ spec fn has_less_hang(row: Row, stop: Stop, ruler: Ruler) -> Bool {
     and row.x + row.width < zone_edge(ruler)
 }
 
-// A line ends by `limit`, apart from NOTES.md's cases in which it can't. A word that has given up
+// A line ends by `limit`, apart from README.md's cases in which it can't. A word that has given up
 // some of its hanging indent ends just there.
 spec fn makes_room(row: Row, piece: Piece, stop: Stop, ruler: Ruler, limit: Int) -> Bool {
   if has_less_hang(row, stop, ruler) { return row.x + row.width == limit }
