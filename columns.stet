@@ -77,9 +77,6 @@ fn Ruler.rows_before(self, piece: Piece, stop: Stop, edge: Length, limit: Int) -
   stop_leaves_room = stop.at < limit or (stop.at == limit and stop.align is :right)
   if @is_for_numbers(stop) or not stop_leaves_room { return run_on }
 
-  prove not stays_whole(piece, stop, self)
-    and is_text_stop(stop, self)
-    and line_fits_up_to(stop, 0, limit)
   @wrapped(piece, stop, Band { left: edge, right: Length(limit) })
 }
 

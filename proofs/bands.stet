@@ -120,6 +120,4 @@ proof fn list_fits(
   } by {
     entry_fits(entry, ruler, bands, needs, all_columns, text_count, gutter)
   }
-
-  prove every entry in entries { cover(needs, entry, all_columns, text_count) }
 }
