@@ -9,11 +9,11 @@ fn Ruler.spans_in_columns(self, entry: Entry) -> List<Span> {
   claim are_at_own_stops(result, entry, self) and wrap_in_columns(result, entry, self)
   claim every span in result { keeps_edge(row_of(span), edge_of(span.piece, self)) }
 
-  columns = @rows_in_columns(entry)
+  piece_rows = @rows_in_columns(entry)
   var spans = List<Span>()
-  for index, rows in columns {
+  for index, rows in piece_rows {
     invariant is_set_up_to(index, spans, entry, self)
-    invariant are_taken_from(columns, spans, entry, self)
+    invariant are_taken_from(piece_rows, spans, entry, self)
 
     if entry.pieces[index].is_empty() { continue }
     @put_on_lines(rows, index, @own_stop(entry, index), edit spans)
@@ -29,13 +29,13 @@ fn Ruler.rows_in_columns(self, entry: Entry) -> List<List<Row>> {
   claim are_set_from(0, result, entry, self)
   claim are_wrapped_from(0, result, entry, self)
 
-  var columns = List.filled(entry.pieces.size, List<Row>()), next_x: Length? = none
+  var piece_rows = List.filled(entry.pieces.size, List<Row>()), next_x: Length? = none
   spec var next = entry.pieces.size  // The piece that starts at `next_x`.
   for index, piece in reverse entry.pieces {
-    invariant are_wrapped_from(index, columns, entry, self)
+    invariant are_wrapped_from(index, piece_rows, entry, self)
     invariant index <= next <= entry.pieces.size and are_empty(index, next, entry)
     invariant if next_x is some(x) {
-      has_words(entry, next) and x == columns[next][0].x
+      has_words(entry, next) and x == piece_rows[next][0].x
     } else {
       next == entry.pieces.size
     }
@@ -51,11 +51,11 @@ fn Ruler.rows_in_columns(self, entry: Entry) -> List<List<Row>> {
     }
 
     next_x = rows[0].x
-    columns[index] = rows
+    piece_rows[index] = rows
     spec next = index
   }
 
-  columns
+  piece_rows
 }
 
 // Sets a piece so that its lines end by `limit`, as far as they can without leaving its column.
@@ -81,8 +81,8 @@ fn Ruler.rows_before(self, piece: Piece, stop: Stop, edge: Length, limit: Int) -
 }
 
 // The pieces from `first` on have sound rows, and are whole wherever `set` claims that they are.
-spec fn are_set_from(first: Int, columns: [List<Row>], entry: Entry, ruler: Ruler) -> Bool {
-  columns.size == entry.pieces.size and every n, rows in columns {
+spec fn are_set_from(first: Int, piece_rows: [List<Row>], entry: Entry, ruler: Ruler) -> Bool {
+  piece_rows.size == entry.pieces.size and every n, rows in piece_rows {
     piece = entry.pieces[n]
     stop = own_stop_of(n, entry, ruler)
     edge = edge_of(n, ruler)
@@ -98,13 +98,13 @@ spec fn are_set_from(first: Int, columns: [List<Row>], entry: Entry, ruler: Rule
 }
 
 // This is `wrap_in_columns`, for the rows of the pieces from `first` on.
-spec fn are_wrapped_from(first: Int, columns: [List<Row>], entry: Entry, ruler: Ruler) -> Bool {
-  every n, rows in columns {
+spec fn are_wrapped_from(first: Int, piece_rows: [List<Row>], entry: Entry, ruler: Ruler) -> Bool {
+  every n, rows in piece_rows {
     stop = own_stop_of(n, entry, ruler)
     is_last = are_empty(n + 1, entry.pieces.size, entry)
     if n >= first and has_words(entry, n) {
       every row in rows {
-        not (is_last and has_less_hang(row, stop, ruler)) and every next, next_rows in columns {
+        not (is_last and has_less_hang(row, stop, ruler)) and every next, next_rows in piece_rows {
           if is_next(next, n, entry) and next_rows.size > 0 {
             makes_room(row, entry.pieces[n], stop, ruler, next_rows[0].x - ruler.gap)
           }
@@ -115,11 +115,11 @@ spec fn are_wrapped_from(first: Int, columns: [List<Row>], entry: Entry, ruler: 
 }
 
 // Each span is at its own stop, and is one of its piece's rows.
-spec fn are_taken_from(columns: [List<Row>], spans: [Span], entry: Entry, ruler: Ruler) -> Bool {
+spec fn are_taken_from(piece_rows: [List<Row>], spans: [Span], entry: Entry, ruler: Ruler) -> Bool {
   are_at_own_stops(spans, entry, ruler) and every span in spans {
-    span.piece < columns.size
+    span.piece < piece_rows.size
       and has_words(entry, span.piece)
-      and columns[span.piece].has(row_of(span))
-      and (span.from > 0 or span.x == columns[span.piece][0].x)
+      and piece_rows[span.piece].has(row_of(span))
+      and (span.from > 0 or span.x == piece_rows[span.piece][0].x)
   }
 }
