@@ -22,7 +22,7 @@ part fitting
 part promises
 
 // The terms that the public claims are written in. They share no code with what they describe, so
-// that one slip can't change both. A term that only a helper's proof needs is beside that helper.
+// that one slip can't change both. A term that no public claim needs may be beside its helper.
 part terms/rulers
 part terms/entries
 part terms/places
